@@ -1,0 +1,19 @@
+# Notes
+
+## Open questions about the spec
+- **What is the score?** SPEC.md says only that zones multiply it. Here it's the points of all
+  contacts times the zones worked on all bands, as in CQ WW and the IARU HF Championship. The caller
+  says what each contact's points are, since every contest has its own table.
+- **Does a second contact with the same station (a dupe) score?** SPEC.md has no call signs, so the
+  library can't tell. The caller leaves a dupe out, or gives it 0 points.
+- **Does a saved log record deletions?** Here it holds just the contacts that still stand, since a
+  deletion couldn't be replayed "in any order".
+
+## Rules that must always hold
+1. A zone counts once per band, however many contacts I make in it.
+2. Removing my last contact in a zone clears its bit, and removing any other leaves the bit set.
+3. The score change that I'm quoted is exactly what I get by logging the contact.
+4. Replaying my log in any order gives the same masks and the same score.
+5. A zone is listed as needed on a band exactly when I have no contact in it there.
+6. Working a station never lowers my score, and removing that contact puts the score back.
+7. A call that's refused, such as deleting an entry twice, changes nothing.
