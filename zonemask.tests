@@ -1,0 +1,57 @@
+fn on(band: Band, zone: Zone, points: u32) -> Contact { Contact { band, zone, points } }
+
+test "an empty log scores nothing" {
+  board = Scoreboard.new(cq_zones)
+  expect board.score() == 0 and board.points() == 0 and board.multipliers() == 0
+  expect board.mask(each(Band.all)) == u128.zero
+}
+
+test "a zone counts once per band" {
+  var board = Scoreboard.new(cq_zones)
+  board.add(1, on(:m20, 14, 3))
+  board.add(2, on(:m20, 14, 3))
+  expect board.multipliers() == 1 and board.score() == 6
+
+  board.add(3, on(:m40, 14, 1))
+  board.add(4, on(:m20, 1, 2))
+  expect board.multipliers_on(:m20) == 2 and board.multipliers_on(:m40) == 1
+  expect board.points() == 9 and board.multipliers() == 3 and board.score() == 27
+  expect board.mask(:m20) == U128 { low: 0b10_0000_0000_0001 }
+  expect board.has_worked(:m40, 14) and not board.has_worked(:m40, 1)
+}
+
+test "a contact with no points still counts its zone" {
+  var board = Scoreboard.new(cq_zones)
+  board.add(1, on(:m20, 5, 0))
+  board.add(2, on(:m20, 14, 3))
+  expect board.score() == 6
+}
+
+test "a zone that the contest doesn't have is refused" {
+  var board = Scoreboard.new(cq_zones)
+  board.add(1, on(:m20, 40, 3))
+  expect board.add(2, on(:m20, 41, 3)) fails :zone_outside_contest(41)
+  expect board.get(2) is none and board.score() == 3
+}
+
+test "an id can't be logged twice" {
+  var board = Scoreboard.new(itu_zones)
+  board.add(7, on(:m20, 90, 3))
+  expect board.add(7, on(:m40, 8, 5)) fails :id_in_use(7)
+  expect board.get(7) == on(:m20, 90, 3) and board.score() == 3
+}
+
+test "the most points in every zone of every band are scored exactly" {
+  var board = Scoreboard.new(itu_zones), id = 0
+  for band in Band.all {
+    for zone in 1..=90 {
+      id += 1
+      board.add(id, on(band, zone, 0xffff_ffff))
+    }
+  }
+
+  expect board.multipliers() == 2970 and board.score() == 37_885_477_012_465_500
+}
+
+expect "{Refusal.zone_outside_contest(41)}" == "this contest has no zone 41"
+expect "{Refusal.id_in_use(7)}" == "the log already has an entry 7"
