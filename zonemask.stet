@@ -94,6 +94,40 @@ pub fn Scoreboard.add(edit self, id: Int, contact: Contact) fails Refusal {
   }
 }
 
+// Takes a deleted or busted entry out of the log, and returns its contact. If the log has no such
+// entry, as when it's been removed already, this returns none and changes nothing.
+pub fn Scoreboard.remove(edit self, id: Int) -> Contact? {
+  claim result == (old self).get(id) and @get(id) is none
+  claim if result is none { identical(self, old self) }
+  claim every other: Int { other == id or @get(other) == (old self).get(other) }
+  claim @zone_count == old @zone_count
+
+  // The contact's own bit stays set unless it was the last in its zone, and no other bit changes.
+  claim if result is some(removed) {
+    every band: Band {
+      every zone: Zone {
+        @has_worked(band, zone)
+          == if band == removed.band and zone == removed.zone {
+            contacts_in((old self).logged(), band, zone) > 1
+          } else {
+            (old self).has_worked(band, zone)
+          }
+      }
+    }
+  }
+
+  contact = try @contacts.swap_remove(id)
+  @point_total -= contact.points
+  edit tally = @tallies[Int(contact.band)][contact.zone - 1]
+  tally -= 1
+  if tally == 0 {
+    @worked[Int(contact.band)].remove(contact.zone)
+    @multiplier_total -= 1
+  }
+
+  contact
+}
+
 // Returns the contact that's logged under an id.
 pub fn Scoreboard.get(self, id: Int) -> Contact? { @contacts.get(id) }
 

@@ -55,3 +55,35 @@ test "the most points in every zone of every band are scored exactly" {
 
 expect "{Refusal.zone_outside_contest(41)}" == "this contest has no zone 41"
 expect "{Refusal.id_in_use(7)}" == "the log already has an entry 7"
+
+test "only the last contact in a zone takes its bit with it" {
+  var board = Scoreboard.new(itu_zones)
+  zone = each(1, 64, 65, 90)
+  board.add(1, on(:m20, zone, 3))
+  board.add(2, on(:m20, zone, 1))
+  board.add(3, on(:m40, zone, 5))
+
+  expect board.remove(1) == on(:m20, zone, 3)
+  expect board.has_worked(:m20, zone) and board.score() == 12
+
+  expect board.remove(2) == on(:m20, zone, 1)
+  expect board.mask(:m20) == u128.zero
+  expect board.has_worked(:m40, zone) and board.score() == 5
+}
+
+test "removing an entry twice doesn't cost its twin's zone" {
+  var board = Scoreboard.new(cq_zones)
+  board.add(1, on(:m20, 14, 3))
+  board.add(2, on(:m20, 14, 3))
+  expect board.remove(1) is not none
+  expect board.remove(1) is none
+  expect board.has_worked(:m20, 14) and board.score() == 3
+}
+
+test "a miscopied zone is corrected under the same id" {
+  var board = Scoreboard.new(cq_zones)
+  board.add(1, on(:m20, 14, 3))
+  _ = board.remove(1)
+  board.add(1, on(:m20, 15, 3))
+  expect board.has_worked(:m20, 15) and not board.has_worked(:m20, 14) and board.score() == 3
+}
