@@ -45,3 +45,8 @@ pub const band_count = Band.all.size
 pub fn Band.from_label(label: Str) -> Band? {
   Band.all.first_where(band => band.label.equals_no_case_ascii(label))
 }
+
+pub proof fn bands_are_in_order() {
+  claim every i, band in Band.all { Int(band) == i }
+  claim every band: Band { Band.all[Int(band)] == band }
+}

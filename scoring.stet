@@ -1,5 +1,5 @@
 // A contact, and what a list of contacts scores.
-import ./band { Band }
+import ./band { Band, bands_are_in_order }
 import ./mask { Zone, all_zones }
 
 // Each contest has its own table of points, so the caller works them out.
@@ -27,3 +27,38 @@ pub spec fn multipliers_of(contacts: [Contact]) -> Int {
 pub spec fn points_of(contacts: [Contact]) -> Int { contacts.sum(contact => contact.points) }
 
 pub spec fn score_of(contacts: [Contact]) -> Int { points_of(contacts) * multipliers_of(contacts) }
+
+// A contact adds one multiplier if its zone is new on its band, and otherwise none.
+pub proof fn one_more_contact(contacts: [Contact], contact: Contact) {
+  claim multipliers_of(contacts + [contact])
+    == multipliers_of(contacts) + Int(not is_worked(contacts, contact.band, contact.zone))
+
+  prove every band: Band {
+    zones_worked(contacts + [contact], band)
+      == zones_worked(contacts, band)
+        + Int(band == contact.band and not is_worked(contacts, band, contact.zone))
+  } by {
+    one_more_on_band(contacts, contact, band)
+  }
+
+  bands_are_in_order()
+  sum_differs_at(
+    Band.all,
+    Int(contact.band),
+    band => zones_worked(contacts + [contact], band),
+    band => zones_worked(contacts, band),
+  )
+}
+
+proof fn one_more_on_band(contacts: [Contact], contact: Contact, band: Band) {
+  claim zones_worked(contacts + [contact], band)
+    == zones_worked(contacts, band)
+      + Int(band == contact.band and not is_worked(contacts, band, contact.zone))
+
+  count_differs_at(
+    all_zones(),
+    contact.zone - 1,
+    zone => is_worked(contacts + [contact], band, zone),
+    zone => is_worked(contacts, band, zone),
+  )
+}

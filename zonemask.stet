@@ -81,7 +81,7 @@ pub fn Scoreboard.add(edit self, id: Int, contact: Contact) fails Refusal {
   claim every other: Int { other == id or @get(other) == (old self).get(other) }
   claim @zone_count == old @zone_count
 
-  if contact.zone > @zone_count { fail :zone_outside_contest(contact.zone) }
+  @check_zone(contact.zone)
   if @contacts.has(id) { fail :id_in_use(id) }
 
   @contacts[id] = contact
@@ -175,6 +175,28 @@ pub fn Scoreboard.score(self) -> i128 {
   @points() * @multipliers()
 }
 
+// Returns exactly what logging a contact now would add to the score, without logging it.
+pub fn Scoreboard.quote(self, contact: Contact) -> i128 fails Refusal {
+  claim fails == (contact.zone > @zone_count)
+  claim if succeeds {
+    result == score_of(@logged() + [contact]) - score_of(@logged())
+  }
+
+  claim if succeeds { result >= 0 }
+
+  @check_zone(contact.zone)
+  proof scoring.one_more_contact(@logged(), contact)
+  gain = i128(contact.points) * @multipliers()
+  if @has_worked(contact.band, contact.zone) { return gain }
+
+  // A new multiplier also counts every point once more, including this contact's.
+  gain + @points() + contact.points
+}
+
+fn Scoreboard.check_zone(self, zone: Zone) fails Refusal {
+  if zone > @zone_count { fail :zone_outside_contest(zone) }
+}
+
 // The contacts that are in the log. The claims are written in terms of this.
 pub spec fn Scoreboard.logged(self) -> List<Contact> { @contacts.values() }
 
@@ -191,7 +213,7 @@ proof fn masks_give_multipliers(board: Scoreboard) {
     mask_gives_zones(board, band)
   }
 
-  prove every i in 0..band_count { Int(Band.all[i]) == i }
+  bands.bands_are_in_order()
   prove board.worked.map(mask => mask.zones_set())
     == Band.all.map(band => zones_worked(board.logged(), band))
 }

@@ -87,3 +87,17 @@ test "a miscopied zone is corrected under the same id" {
   board.add(1, on(:m20, 15, 3))
   expect board.has_worked(:m20, 15) and not board.has_worked(:m20, 14) and board.score() == 3
 }
+
+test "a quote counts a new zone against every point in the log" {
+  var board = Scoreboard.new(cq_zones)
+  expect board.quote(on(:m20, 14, 3)) == 3
+  board.add(1, on(:m20, 14, 3))
+  board.add(2, on(:m20, 25, 3))
+
+  // The score is 6 points times 2 zones.
+  expect board.quote(on(:m20, 14, 3)) == 9 * 2 - 12
+  expect board.quote(on(:m40, 14, 3)) == 9 * 3 - 12
+  expect board.quote(on(:m20, 5, 0)) == 6 * 3 - 12
+  expect board.quote(on(:m20, 14, 0)) == 0
+  expect board.quote(on(:m20, 41, 3)) fails :zone_outside_contest(41)
+}
