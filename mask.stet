@@ -33,6 +33,29 @@ pub fn Mask.count(self) -> Int {
   @bits.count_ones()
 }
 
+// Lists the zones from 1 to last that aren't in the mask, lowest first.
+pub fn Mask.missing_up_to(self, last: Zone) -> List<Zone> {
+  claim every zone: Zone {
+    result.has(zone) == (zone <= last and not @has_bit_for(zone))
+  }
+
+  claim every i in 1..result.size { result[i - 1] < result[i] }
+
+  var missing = List<Zone>()
+  for zone in 1..last + 1 {
+    invariant every other: Zone {
+      missing.has(other) == (other < zone and not @has_bit_for(other))
+    }
+
+    invariant every other in missing { other < zone }
+    invariant every i in 1..missing.size { missing[i - 1] < missing[i] }
+
+    if not @has(zone) { missing.push(zone) }
+  }
+
+  missing
+}
+
 pub fn Mask.add(edit self, zone: Zone) {
   claim every other: Int {
     @has_bit_for(other) == (other == zone or (old self).has_bit_for(other))

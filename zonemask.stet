@@ -147,6 +147,17 @@ pub fn Scoreboard.mask(self, band: Band) -> U128 {
   @worked[Int(band)].bits
 }
 
+// Lists the contest's zones that haven't been worked on a band, lowest first.
+pub fn Scoreboard.needed(self, band: Band) -> List<Zone> {
+  claim every zone: Zone {
+    result.has(zone) == (zone <= @zone_count and not is_worked(@logged(), band, zone))
+  }
+
+  claim every i in 1..result.size { result[i - 1] < result[i] }
+
+  @worked[Int(band)].missing_up_to(@zone_count)
+}
+
 // Returns the number of zones that have been worked on a band.
 pub fn Scoreboard.multipliers_on(self, band: Band) -> Int {
   claim result == zones_worked(@logged(), band)

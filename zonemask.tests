@@ -101,3 +101,24 @@ test "a quote counts a new zone against every point in the log" {
   expect board.quote(on(:m20, 14, 0)) == 0
   expect board.quote(on(:m20, 41, 3)) fails :zone_outside_contest(41)
 }
+
+test "the zones needed on a band are the contest's that aren't worked there" {
+  var board = Scoreboard.new(5)
+  board.add(1, on(:m20, 5, 3))
+  board.add(2, on(:m20, 2, 3))
+  expect board.needed(:m20) == [1, 3, 4]
+  expect board.needed(:m40) == [1, 2, 3, 4, 5]
+
+  _ = board.remove(1)
+  expect board.needed(:m20) == [1, 3, 4, 5]
+}
+
+test "nothing is needed once every zone is worked" {
+  last = each(1, cq_zones, 64, 65, itu_zones)
+  var board = Scoreboard.new(last)
+  for zone in 1..last { board.add(zone, on(:m10, zone, 1)) }
+  expect board.needed(:m10) == [last]
+
+  board.add(last, on(:m10, last, 1))
+  expect board.needed(:m10).is_empty()
+}
