@@ -62,3 +62,20 @@ proof fn one_more_on_band(contacts: [Contact], contact: Contact, band: Band) {
     zone => is_worked(contacts, band, zone),
   )
 }
+
+pub proof fn scoring_ignores_order(a: [Contact], b: [Contact]) {
+  require is_permutation(a, b)
+  claim every band: Band {
+    every zone: Int { is_worked(a, band, zone) == is_worked(b, band, zone) }
+  }
+
+  claim score_of(a) == score_of(b)
+
+  prove every band: Band {
+    every zone: Int { contacts_in(a, band, zone) == contacts_in(b, band, zone) }
+  }
+
+  prove every band: Band { zones_worked(a, band) == zones_worked(b, band) }
+  prove multipliers_of(a) == multipliers_of(b)
+  prove points_of(a) == points_of(b)
+}

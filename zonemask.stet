@@ -16,6 +16,9 @@ pub type Band = bands.Band
 pub type Zone = masks.Zone
 pub type Contact = scoring.Contact
 
+// A contact under its id, as it's kept in a saved log.
+pub data Entry { id: Int, contact: Contact }
+
 // The numbers of zones in the two usual maps.
 pub const cq_zones = 40
 pub const itu_zones = 90
@@ -68,6 +71,43 @@ pub fn Scoreboard.new(zone_count: Zone) -> Scoreboard {
     point_total: 0,
     multiplier_total: 0,
   }
+}
+
+// Rebuilds a scoreboard from a saved log, whose entries may be in any order. It fails at the first
+// entry that `add` would refuse, since skipping one would give a wrong score.
+pub fn Scoreboard.replay(zone_count: Zone, entries: [Entry]) -> Scoreboard fails Refusal {
+  claim succeeds == is_valid_log(zone_count, entries)
+  claim if succeeds {
+    result.zone_count == zone_count and result.logged() == entries.map(entry => entry.contact)
+  }
+
+  claim if succeeds {
+    every entry in entries { result.get(entry.id) == entry.contact }
+  }
+
+  var board = Scoreboard.new(zone_count)
+  board.contacts.reserve(entries.size)
+  for at, entry in entries {
+    invariant board.zone_count == zone_count and is_valid_log(zone_count, entries[..at])
+    invariant board.logged() == entries[..at].map(done => done.contact)
+    invariant every done in entries[..at] { board.get(done.id) == done.contact }
+    invariant every id: Int {
+      board.get(id) is none or any done in entries[..at] { done.id == id }
+    }
+
+    board.add(entry.id, entry.contact)
+  }
+
+  board
+}
+
+// Returns the log, for saving and replaying. A removal changes the order of its entries.
+pub fn Scoreboard.entries(self) -> List<Entry> {
+  claim is_valid_log(@zone_count, result)
+  claim result.map(entry => entry.contact) == @logged()
+  claim every entry in result { @get(entry.id) == entry.contact }
+
+  @contacts.map((id, contact) => Entry { id, contact })
 }
 
 // Logs a contact under an id of the caller's choice, such as its serial number.
@@ -210,6 +250,13 @@ fn Scoreboard.check_zone(self, zone: Zone) fails Refusal {
 
 // The contacts that are in the log. The claims are written in terms of this.
 pub spec fn Scoreboard.logged(self) -> List<Contact> { @contacts.values() }
+
+// Every zone is one of the contest's, and no two entries have the same id.
+pub spec fn is_valid_log(zone_count: Zone, entries: [Entry]) -> Bool {
+  (every entry in entries { entry.contact.zone <= zone_count }) and every i in 0..entries.size {
+    every j in 0..i { entries[i].id != entries[j].id }
+  }
+}
 
 proof fn mask_gives_zones(board: Scoreboard, band: Band) {
   claim board.worked[Int(band)].zones_set() == zones_worked(board.logged(), band)

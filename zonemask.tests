@@ -122,3 +122,36 @@ test "nothing is needed once every zone is worked" {
   board.add(last, on(:m10, last, 1))
   expect board.needed(:m10).is_empty()
 }
+
+test "a log replays to the same masks and score in every order" {
+  var log: List<Entry> = [
+    Entry { id: 1, contact: on(:m20, 14, 3) },
+    Entry { id: 2, contact: on(:m20, 14, 1) },
+    Entry { id: 3, contact: on(:m40, 14, 2) },
+    Entry { id: 4, contact: on(:m20, 90, 0) },
+  ]
+
+  log.swap(0, each(0..4))
+  log.swap(1, each(1..4))
+  log.swap(2, each(2..4))
+  board = Scoreboard.replay(itu_zones, log)
+  expect board.mask(:m20) == U128 { high: 1 << 25, low: 1 << 13 }
+  expect board.mask(:m40) == U128 { low: 1 << 13 }
+  expect board.score() == 18
+}
+
+test "a removed entry isn't saved" {
+  var board = Scoreboard.new(cq_zones)
+  board.add(1, on(:m20, 14, 3))
+  board.add(2, on(:m40, 5, 2))
+  _ = board.remove(1)
+  expect board.entries() == [Entry { id: 2, contact: on(:m40, 5, 2) }]
+}
+
+test "a log with a repeated id or another contest's zone isn't replayed" {
+  entry = Entry { id: 1, contact: on(:m20, 41, 3) }
+  expect Scoreboard.replay(itu_zones, [entry, entry]) fails :id_in_use(1)
+  expect Scoreboard.replay(cq_zones, [entry]) fails :zone_outside_contest(41)
+}
+
+expect Scoreboard.replay(cq_zones, []).score() == 0
