@@ -7,6 +7,7 @@ must be proved
 must not panic
 must terminate
 
+import json { Json }
 import u128 { U128 }
 import ./band as bands { band_count }
 import ./scoring { contacts_in, is_worked, multipliers_of, points_of, score_of, zones_worked }
@@ -18,6 +19,8 @@ pub type Contact = scoring.Contact
 
 // A contact under its id, as it's kept in a saved log.
 pub data Entry { id: Int, contact: Contact }
+
+pub Entry is Json
 
 // The numbers of zones in the two usual maps.
 pub const cq_zones = 40
