@@ -24,7 +24,7 @@ pub fn order_is_ignored(zone_count: Zone, log: [Entry], shuffled: [Entry], band:
   first = Scoreboard.replay(zone_count, log)
   second = Scoreboard.replay(zone_count, shuffled)
   proof permutation_map(log, shuffled, entry => entry.contact)
-  proof scoring.scoring_ignores_order(first.logged(), second.logged())
+  proof same_log_same_result(first, second, band)
   first.mask(band) == second.mask(band) and first.score() == second.score()
 }
 
@@ -36,9 +36,28 @@ pub fn replay_rebuilds(board: Scoreboard, band: Band) -> Bool {
   rebuilt.mask(band) == board.mask(band) and rebuilt.score() == board.score()
 }
 
+// Removing a contact that has just been logged puts the masks and the score back.
+pub fn remove_undoes_add(board: Scoreboard, id: Int, contact: Contact, band: Band) -> Bool {
+  require contact.zone <= board.zone_count, board.get(id) is none
+  claim succeeds and result
+
+  var changed = copy board
+  changed.add(id, contact)
+  removed = changed.remove(id)
+  proof same_log_same_result(board, changed, band)
+  removed == contact and changed.mask(band) == board.mask(band) and changed.score() == board.score()
+}
+
 proof fn validity_ignores_order(zone_count: Zone, a: [Entry], b: [Entry]) {
   require is_permutation(a, b)
   claim is_valid_log(zone_count, a) == is_valid_log(zone_count, b)
 
   permutation_distinct(a, b, entry => entry.id)
+}
+
+proof fn same_log_same_result(a: Scoreboard, b: Scoreboard, band: Band) {
+  require is_permutation(a.logged(), b.logged())
+  claim a.mask(band) == b.mask(band) and a.score() == b.score()
+
+  scoring.scoring_ignores_order(a.logged(), b.logged())
 }

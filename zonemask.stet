@@ -141,7 +141,12 @@ pub fn Scoreboard.add(edit self, id: Int, contact: Contact) fails Refusal {
 // entry, as when it's been removed already, this returns none and changes nothing.
 pub fn Scoreboard.remove(edit self, id: Int) -> Contact? {
   claim result == (old self).get(id) and @get(id) is none
-  claim if result is none { identical(self, old self) }
+  claim if result is some(removed) {
+    is_permutation(@logged() + [removed], (old self).logged())
+  } else {
+    identical(self, old self)
+  }
+
   claim every other: Int { other == id or @get(other) == (old self).get(other) }
   claim @zone_count == old @zone_count
 
