@@ -1,0 +1,53 @@
+// Runs a million contacts through each call, and prints how long they take. A busy station's
+// contest log has some ten thousand.
+import zonemask { Band, Contact, Scoreboard, itu_zones }
+
+const log_size = 1_000_000
+
+data Mismatch { what: Text }
+
+// These go round every zone of every band. With the most points, the score is too large for an Int.
+fn contact_for(id: Int) -> Contact {
+  Contact { band: Band.all[id % 33], zone: id / 33 % 90 + 1, points: 0xffff_ffff }
+}
+
+fn check(what: Str, is_right: Bool) {
+  if not is_right { fail Mismatch { what } }
+}
+
+fn timed<E>(what: Str, work: fn() fails E) fails E {
+  start = Clock.monotonic()
+  work()
+  Console.print("{what}: {Clock.monotonic() - start}")
+}
+
+fn main() {
+  full_score = i128(log_size) * 0xffff_ffff * 2970
+  var board = Scoreboard.new(itu_zones), quoted: i128 = 0
+  timed(
+    "quote and add",
+    () => for id in 0..log_size {
+      quoted += board.quote(contact_for(id))
+      board.add(id, contact_for(id))
+    },
+  )
+
+  check("the score", board.score() == full_score)
+  check("the sum of the quotes", quoted == full_score)
+  check("the zones needed", Band.all.all(band => board.needed(band).is_empty()))
+
+  timed("save and replay backward", () => {
+    rebuilt = Scoreboard.replay(itu_zones, board.entries().reversed())
+    check("the replayed score", rebuilt.score() == full_score)
+    check("the replayed masks", Band.all.all(band => rebuilt.mask(band) == board.mask(band)))
+  })
+
+  timed(
+    "remove",
+    () => for id in 0..log_size {
+      check("a removed contact", board.remove(id) == contact_for(id))
+    },
+  )
+
+  check("the emptied log", board.points() == 0 and board.multipliers() == 0)
+}
