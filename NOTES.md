@@ -17,3 +17,11 @@
 5. A zone is listed as needed on a band exactly when I have no contact in it there.
 6. Working a station never lowers my score, and removing that contact puts the score back.
 7. A call that's refused, such as deleting an entry twice, changes nothing.
+
+## Other rules
+- A contact with 0 points still counts its zone as a multiplier.
+- Any Int can be an id, and an id can be used again once its entry is removed.
+- Every band counts. The caller leaves out contacts on bands that its contest doesn't use.
+- `entries()` lists the log in the order it was made, except that a removal moves the last entry
+  into the gap.
+- In JSON, a band is written by its name in code, as `"m20"`, and not by its label.
