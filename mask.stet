@@ -43,13 +43,6 @@ pub fn Mask.missing_up_to(self, last: Zone) -> List<Zone> {
 
   var missing = List<Zone>()
   for zone in 1..last + 1 {
-    invariant every other: Zone {
-      missing.has(other) == (other < zone and not @has_bit_for(other))
-    }
-
-    invariant every other in missing { other < zone }
-    invariant every i in 1..missing.size { missing[i - 1] < missing[i] }
-
     if not @has(zone) { missing.push(zone) }
   }
 

@@ -20,10 +20,8 @@ pub fn order_is_ignored(zone_count: Zone, log: [Entry], shuffled: [Entry], band:
   proved require is_permutation(log, shuffled), is_valid_log(zone_count, log)
   claim succeeds and result
 
-  proof validity_ignores_order(zone_count, log, shuffled)
   first = Scoreboard.replay(zone_count, log)
   second = Scoreboard.replay(zone_count, shuffled)
-  proof permutation_map(log, shuffled, entry => entry.contact)
   proof same_log_same_result(first, second, band)
   first.mask(band) == second.mask(band) and first.score() == second.score()
 }
@@ -46,13 +44,6 @@ pub fn remove_undoes_add(board: Scoreboard, id: Int, contact: Contact, band: Ban
   removed = changed.remove(id)
   proof same_log_same_result(board, changed, band)
   removed == contact and changed.mask(band) == board.mask(band) and changed.score() == board.score()
-}
-
-proof fn validity_ignores_order(zone_count: Zone, a: [Entry], b: [Entry]) {
-  require is_permutation(a, b)
-  claim is_valid_log(zone_count, a) == is_valid_log(zone_count, b)
-
-  permutation_distinct(a, b, entry => entry.id)
 }
 
 proof fn same_log_same_result(a: Scoreboard, b: Scoreboard, band: Band) {

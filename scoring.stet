@@ -1,5 +1,5 @@
 // A contact, and what a list of contacts scores.
-import ./band { Band, bands_are_in_order }
+import ./band { Band }
 import ./mask { Zone, all_zones }
 
 // Each contest has its own table of points, so the caller works them out.
@@ -41,7 +41,6 @@ pub proof fn one_more_contact(contacts: [Contact], contact: Contact) {
     one_more_on_band(contacts, contact, band)
   }
 
-  bands_are_in_order()
   sum_differs_at(
     Band.all,
     Int(contact.band),
@@ -77,5 +76,4 @@ pub proof fn scoring_ignores_order(a: [Contact], b: [Contact]) {
 
   prove every band: Band { zones_worked(a, band) == zones_worked(b, band) }
   prove multipliers_of(a) == multipliers_of(b)
-  prove points_of(a) == points_of(b)
 }

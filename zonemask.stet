@@ -279,6 +279,7 @@ proof fn masks_give_multipliers(board: Scoreboard) {
     mask_gives_zones(board, band)
   }
 
+  // The masks are in the same order as Band.all, so the two sums have the same terms.
   bands.bands_are_in_order()
   prove board.worked.map(mask => mask.zones_set())
     == Band.all.map(band => zones_worked(board.logged(), band))
