@@ -26,7 +26,7 @@ fn main() {
 }
 ```
 
-demo/main.stet is a longer example, which also saves its log. Run it with `stet run demo/main.stet`.
+demo/main.stet is a longer example, which also saves its log.
 
 | Call | What it does |
 |-|-|
@@ -62,7 +62,7 @@ and the rules about several calls are in proved.stet.
 - The zones needed on a band are exactly the contest's zones with no contact there, in order.
 - `add`, `quote` and `replay` fail only for the reasons above. A refused `add`, or the removal of an
   entry that isn't there, changes nothing.
-- No call panics, overflows or loops forever, short of running out of memory.
+- None of the calls in the table panics, overflows or loops forever, short of running out of memory.
 
 ## What's only tested
 Band labels, the JSON form of an entry, which reason a refusal gives, and speed. The tests also

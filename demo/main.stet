@@ -17,7 +17,7 @@ fn main() {
   board.add(4, Contact { band: :m40, zone: 14, points: 3 })
   print_score(board)
 
-  // A new zone beats a contact with more points, even if it has none of its own.
+  // Here the new zone is the better call, though it has no points of its own.
   for spot in [
     Contact { band: :m20, zone: 14, points: 3 },
     Contact { band: :m20, zone: 5, points: 0 },
