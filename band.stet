@@ -43,6 +43,9 @@ pub const band_count = Band.all.size
 
 // Finds a band by its ADIF label, such as "20m" or "70CM".
 pub fn Band.from_label(label: Str) -> Band? {
+  // Each band is found by its own label and by nothing else, so no two bands share one.
+  claim every band: Band { (result == band) == band.label.equals_no_case_ascii(label) }
+
   Band.all.first_where(band => band.label.equals_no_case_ascii(label))
 }
 
