@@ -1,5 +1,6 @@
 // Rules about several calls, each of which is a function that makes them. This file is only here
 // for its proofs, and the package's users can't import it.
+import json
 import ./scoring
 import ./zonemask { Band, Contact, Entry, Scoreboard, Zone, is_valid_log }
 
@@ -32,6 +33,11 @@ pub fn replay_rebuilds(board: Scoreboard, band: Band) -> Bool {
 
   rebuilt = Scoreboard.replay(board.zone_count, board.entries())
   rebuilt.mask(band) == board.mask(band) and rebuilt.score() == board.score()
+}
+
+// A log that's written as JSON reads back the same, so it too rebuilds the masks and score.
+pub proof fn saved_log_reads_back(log: List<Entry>) {
+  claim json.try_decode<List<Entry>>(json.encode(log)) == log
 }
 
 // Removing a contact that has just been logged puts the masks and the score back.

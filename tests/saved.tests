@@ -1,0 +1,64 @@
+// Users have logs on disk, which every later version has to read as they were meant. If one of
+// these tests fails, mend the code and leave the saved text alone. A band can be renamed in code
+// and keep its saved name, with `Band is Json { new_name as "old_name" }`.
+import json
+import zonemask { Band, Contact, Entry, Scoreboard, cq_zones, itu_zones }
+
+// Entry n is a 3-point contact in zone n, on the band that has the nth of these labels. They're
+// text, so that a tool that renames a band doesn't change them too.
+const every_band: [u8] = embed "golden/every_band.json"
+
+const labels: List<Text> = [
+  "2190m", "630m", "560m", "160m", "80m", "60m", "40m", "30m", "20m", "17m", "15m", "12m", "10m",
+  "8m", "6m", "5m", "4m", "2m", "1.25m", "70cm", "33cm", "23cm", "13cm", "9cm", "6cm", "3cm",
+  "1.25cm", "6mm", "4mm", "2.5mm", "2mm", "1mm", "submm",
+]
+
+test "a log that was saved earlier is read with each contact on its band" {
+  log = json.decode<List<Entry>>(every_band)
+  expect log.size == labels.size
+  board = Scoreboard.replay(cq_zones, log)
+  for at, label in labels {
+    band = Band.from_label(label) else panic("a band that was saved still exists")
+    expect log[at] == Entry { id: at + 1, contact: Contact { band, zone: at + 1, points: 3 } }
+    expect board.has_worked(band, at + 1) and board.multipliers_on(band) == 1
+  }
+
+  expect board.score() == 99 * 33
+}
+
+test "a log is still written as it was" {
+  board = Scoreboard.replay(cq_zones, json.decode<List<Entry>>(every_band))
+  expect json.encode(board.entries()) == every_band.utf8_lossy().words().list().join("")
+}
+
+test "the ends of each range are read exactly" {
+  saved = """
+    [\{"id":-9223372036854775808,"contact":\{"band":"m20","zone":1,"points":0}},
+    \{"id":9223372036854775807,"contact":\{"band":"m20","zone":90,"points":4294967295}}]
+    """
+
+  board = Scoreboard.replay(itu_zones, json.decode<List<Entry>>(saved))
+  expect board.get(Int.min_value()) == Contact { band: :m20, zone: 1, points: 0 }
+  expect board.get(Int.max_value()) == Contact { band: :m20, zone: 90, points: 0xffff_ffff }
+}
+
+// A guess at any of these would give a wrong score without a word.
+test "a saved entry isn't read if a field is missing, or its points don't fit" {
+  damaged = each(
+    `{"contact":{"band":"m20","zone":14,"points":3}}`,
+    `{"id":7}`,
+    `{"id":7,"contact":{"zone":14,"points":3}}`,
+    `{"id":7,"contact":{"band":"m20","points":3}}`,
+    `{"id":7,"contact":{"band":"m20","zone":14}}`,
+    `{"id":7,"contact":{"band":"m20","zone":14,"points":4294967296}}`,
+  )
+
+  expect json.decode<Entry>(damaged) fails json.Error { .. }
+}
+
+test "a log that was cut short isn't read" {
+  for size in 0..every_band.trim_end().size {
+    expect json.decode<List<Entry>>(every_band[..size]) fails json.Error { .. }
+  }
+}
