@@ -88,11 +88,14 @@ pub fn Scoreboard.replay(zone_count: Zone, entries: [Entry]) -> Scoreboard fails
     every entry in entries { result.get(entry.id) == entry.contact }
   }
 
+  claim if succeeds { result.ids() == entries.map(entry => entry.id) }
+
   var board = Scoreboard.new(zone_count)
   board.contacts.reserve(entries.size)
   for at, entry in entries {
     invariant board.zone_count == zone_count and is_valid_log(zone_count, entries[..at])
     invariant board.logged() == entries[..at].map(done => done.contact)
+    invariant board.ids() == entries[..at].map(done => done.id)
     invariant every done in entries[..at] { board.get(done.id) == done.contact }
     invariant every id: Int {
       board.get(id) is none or any done in entries[..at] { done.id == id }
@@ -104,9 +107,11 @@ pub fn Scoreboard.replay(zone_count: Zone, entries: [Entry]) -> Scoreboard fails
   board
 }
 
-// Returns the log, for saving and replaying. A removal changes the order of its entries.
+// Returns the log, for saving and replaying. It's in the order that it was made, except that a
+// removal moves the last entry into the gap.
 pub fn Scoreboard.entries(self) -> List<Entry> {
   claim is_valid_log(@zone_count, result)
+  claim result.map(entry => entry.id) == @ids()
   claim result.map(entry => entry.contact) == @logged()
   claim every entry in result { @get(entry.id) == entry.contact }
 
@@ -121,6 +126,7 @@ pub fn Scoreboard.add(edit self, id: Int, contact: Contact) fails Refusal {
     @logged() == (old self).logged() + [contact] and @get(id) == contact
   }
 
+  claim if succeeds { @ids() == (old self).ids() + [id] }
   claim every other: Int { other == id or @get(other) == (old self).get(other) }
   claim @zone_count == old @zone_count
 
@@ -149,6 +155,14 @@ pub fn Scoreboard.remove(edit self, id: Int) -> Contact? {
 
   claim every other: Int { other == id or @get(other) == (old self).get(other) }
   claim @zone_count == old @zone_count
+
+  // The last entry moves into the gap, and the others keep their places.
+  spec before = (old self).ids()
+
+  claim @ids().size == before.size - Int(result is not none)
+  claim every at in 0..@ids().size {
+    @ids()[at] == if before[at] == id { before[before.size - 1] } else { before[at] }
+  }
 
   // The contact's own bit stays set unless it was the last in its zone, and no other bit changes.
   claim if result is some(removed) {
@@ -258,6 +272,9 @@ fn Scoreboard.check_zone(self, zone: Zone) fails Refusal {
 
 // The contacts that are in the log. The claims are written in terms of this.
 pub spec fn Scoreboard.logged(self) -> List<Contact> { @contacts.values() }
+
+// The ids of those contacts, in the same order.
+pub spec fn Scoreboard.ids(self) -> List<Int> { @contacts.keys() }
 
 // Every zone is one of the contest's, and no two entries have the same id.
 pub spec fn is_valid_log(zone_count: Zone, entries: [Entry]) -> Bool {

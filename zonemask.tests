@@ -1,5 +1,7 @@
 fn on(band: Band, zone: Zone, points: u32) -> Contact { Contact { band, zone, points } }
 
+fn ids_of(board: Scoreboard) -> List<Int> { board.entries().map(entry => entry.id) }
+
 test "an empty log scores nothing" {
   board = Scoreboard.new(cq_zones)
   expect board.score() == 0 and board.points() == 0 and board.multipliers() == 0
@@ -146,6 +148,22 @@ test "a removed entry isn't saved" {
   board.add(2, on(:m40, 5, 2))
   _ = board.remove(1)
   expect board.entries() == [Entry { id: 2, contact: on(:m40, 5, 2) }]
+}
+
+test "entries are listed as they were logged, and a removal moves the last one into the gap" {
+  var board = Scoreboard.new(cq_zones)
+  for id in [30, 10, 50, 20, 40] { board.add(id, on(:m20, 14, 3)) }
+  expect ids_of(board) == [30, 10, 50, 20, 40]
+
+  _ = board.remove(10)
+  expect ids_of(board) == [30, 40, 50, 20]
+  _ = board.remove(20)
+  expect ids_of(board) == [30, 40, 50]
+  board.add(10, on(:m40, 5, 2))
+  expect ids_of(board) == [30, 40, 50, 10]
+  _ = board.remove(30)
+  expect ids_of(board) == [10, 40, 50]
+  expect ids_of(Scoreboard.replay(cq_zones, board.entries())) == [10, 40, 50]
 }
 
 test "a log with a repeated id or another contest's zone isn't replayed" {

@@ -30,12 +30,15 @@ fn take_step(edit board: Scoreboard, edit model: Model, step: Step) {
     }
     :remove(id) => {
       expect board.remove(id) == model.entries.first_where(entry => entry.id == id)?.contact
-      model.entries.retain(entry => entry.id != id)
+      if model.entries.find_where(entry => entry.id == id) is some(gap) {
+        model.entries.swap(gap, model.entries.size - 1)
+        _ = model.entries.pop()
+      }
     }
     :replay_shuffled(seed) => {
-      var log = board.entries(), rng = random.new(seed)
-      rng.shuffle(edit log)
-      board = Scoreboard.replay(zone_count, log)
+      var rng = random.new(seed)
+      rng.shuffle(edit model.entries)
+      board = Scoreboard.replay(zone_count, model.entries)
     }
   }
 }
@@ -56,7 +59,7 @@ fn add(edit board: Scoreboard, edit model: Model, id: Int, contact: Contact) {
 
 fn expect_agreement(board: Scoreboard, model: Model) {
   expect board.score() == model.score()
-  expect board.entries().sorted_by(entry => entry.id) == model.entries.sorted_by(entry => entry.id)
+  expect board.entries() == model.entries
   for band in bands {
     worked = model.zones(band)
     var bits: i128 = 0, needed = List<Zone>()
