@@ -21,6 +21,8 @@
 ## Other rules
 - A contact with 0 points still counts its zone as a multiplier.
 - Any Int can be an id, and an id can be used again once its entry is removed.
+- If a contact's zone isn't the contest's and its id is in use too, the refusal names the zone. A
+  replay reports the first entry that's wrong.
 - Every band counts. The caller leaves out contacts on bands that its contest doesn't use.
 - `entries()` lists the log in the order it was made, except that a removal moves the last entry
   into the gap.

@@ -80,6 +80,14 @@ pub fn Scoreboard.new(zone_count: Zone) -> Scoreboard {
 // entry that `add` would refuse, since skipping one would give a wrong score.
 pub fn Scoreboard.replay(zone_count: Zone, entries: [Entry]) -> Scoreboard fails Refusal {
   claim succeeds == is_valid_log(zone_count, entries)
+  claim if fails refusal {
+    any at in 0..entries.size {
+      is_valid_log(zone_count, entries[..at])
+        and not is_valid_log(zone_count, entries[..at + 1])
+        and refusal == reason_for(zone_count, entries[at].id, entries[at].contact)
+    }
+  }
+
   claim if succeeds {
     result.zone_count == zone_count and result.logged() == entries.map(entry => entry.contact)
   }
@@ -121,6 +129,7 @@ pub fn Scoreboard.entries(self) -> List<Entry> {
 // Logs a contact under an id of the caller's choice, such as its serial number.
 pub fn Scoreboard.add(edit self, id: Int, contact: Contact) fails Refusal {
   claim fails == (contact.zone > @zone_count or (old self).get(id) is not none)
+  claim if fails refusal { refusal == reason_for(@zone_count, id, contact) }
   claim if fails { identical(self, old self) }
   claim if succeeds {
     @logged() == (old self).logged() + [contact] and @get(id) == contact
@@ -251,6 +260,7 @@ pub fn Scoreboard.score(self) -> i128 {
 // Returns exactly what logging a contact now would add to the score, without logging it.
 pub fn Scoreboard.quote(self, contact: Contact) -> i128 fails Refusal {
   claim fails == (contact.zone > @zone_count)
+  claim if fails refusal { refusal == :zone_outside_contest(contact.zone) }
   claim if succeeds {
     result == score_of(@logged() + [contact]) - score_of(@logged())
   }
@@ -281,6 +291,11 @@ pub spec fn is_valid_log(zone_count: Zone, entries: [Entry]) -> Bool {
   (every entry in entries { entry.contact.zone <= zone_count }) and every i in 0..entries.size {
     every j in 0..i { entries[i].id != entries[j].id }
   }
+}
+
+// The reason that a refused entry is given. If both apply, it's the zone.
+pub spec fn reason_for(zone_count: Zone, id: Int, contact: Contact) -> Refusal {
+  if contact.zone > zone_count { :zone_outside_contest(contact.zone) } else { :id_in_use(id) }
 }
 
 proof fn mask_gives_zones(board: Scoreboard, band: Band) {

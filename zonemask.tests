@@ -43,6 +43,14 @@ test "an id can't be logged twice" {
   expect board.get(7) == on(:m20, 90, 3) and board.score() == 3
 }
 
+test "a refusal names the zone or the id, and the zone if both are wrong" {
+  var board = Scoreboard.new(cq_zones)
+  board.add(-7, on(:m20, 14, 3))
+  expect board.add(-7, on(:m20, 14, 3)) fails :id_in_use(-7)
+  expect board.add(-7, on(:m20, 75, 3)) fails :zone_outside_contest(75)
+  expect board.quote(on(:m20, 75, 3)) fails :zone_outside_contest(75)
+}
+
 test "the most points in every zone of every band are scored exactly" {
   var board = Scoreboard.new(itu_zones), id = 0
   for band in Band.all {
@@ -170,6 +178,13 @@ test "a log with a repeated id or another contest's zone isn't replayed" {
   entry = Entry { id: 1, contact: on(:m20, 41, 3) }
   expect Scoreboard.replay(itu_zones, [entry, entry]) fails :id_in_use(1)
   expect Scoreboard.replay(cq_zones, [entry]) fails :zone_outside_contest(41)
+}
+
+test "a replay reports the first entry that's wrong" {
+  good = Entry { id: 1, contact: on(:m20, 14, 3) }
+  outside = Entry { id: 2, contact: on(:m20, 75, 3) }
+  expect Scoreboard.replay(cq_zones, [good, good, outside]) fails :id_in_use(1)
+  expect Scoreboard.replay(cq_zones, [good, outside, good]) fails :zone_outside_contest(75)
 }
 
 expect Scoreboard.replay(cq_zones, []).score() == 0
