@@ -52,6 +52,39 @@ pub fn remove_undoes_add(board: Scoreboard, id: Int, contact: Contact, band: Ban
   removed == contact and changed.mask(band) == board.mask(band) and changed.score() == board.score()
 }
 
+// Removing any entry, however long ago it was logged, costs just what working that station again
+// would bring, and so never raises the score.
+pub fn removal_costs_its_quote(take board: Scoreboard, id: Int) -> Bool {
+  claim succeeds and result
+
+  before = board.score()
+  spec log = board.logged()
+  removed = board.remove(id) else return board.score() == before
+  proof scoring.scoring_ignores_order(board.logged() + [removed], log)
+  before - board.score() == board.quote(removed) and board.score() <= before
+}
+
+// No zone is counted twice, and none is credited to the wrong band. This is said in terms of the
+// calls alone, so that it doesn't share a mistake in scoring.stet.
+pub fn only_a_new_zone_counts(
+  board: Scoreboard,
+  id: Int,
+  contact: Contact,
+  band: Band,
+  zone: Zone,
+) -> Bool {
+  require contact.zone <= board.zone_count, board.get(id) is none
+  claim succeeds and result
+
+  var changed = copy board
+  changed.add(id, contact)
+  proof scoring.one_more_contact(board.logged(), contact)
+  is_new = not board.has_worked(contact.band, contact.zone)
+  is_own = band == contact.band and zone == contact.zone
+  changed.multipliers() == board.multipliers() + Int(is_new)
+    and changed.has_worked(band, zone) == (is_own or board.has_worked(band, zone))
+}
+
 proof fn same_log_same_result(a: Scoreboard, b: Scoreboard, band: Band) {
   require is_permutation(a.logged(), b.logged())
   claim a.mask(band) == b.mask(band) and a.score() == b.score()
