@@ -1,8 +1,9 @@
-// Runs a million contacts through each call, and prints how long they take. A busy station's
-// contest log has some ten thousand.
+// Runs a million contacts through each call, and prints and checks how long they take. A busy
+// station's contest log has some ten thousand.
 import zonemask { Band, Contact, Scoreboard, itu_zones }
 
-const log_size = 1_000_000
+// Each part takes about 0.1 s at most, so only a call that searches the log should come near this.
+const time_limit = 10s
 
 data Mismatch { what: Text }
 
@@ -15,13 +16,22 @@ fn check(what: Str, is_right: Bool) {
   if not is_right { fail Mismatch { what } }
 }
 
-fn timed<E>(what: Str, work: fn() fails E) fails E {
+fn timed<E>(what: Str, work: fn() fails E) fails E | Mismatch {
   start = Clock.monotonic()
   work()
-  Console.print("{what}: {Clock.monotonic() - start}")
+  elapsed = Clock.monotonic() - start
+  Console.print("{what}: {elapsed}")
+  check("the time to {what}", elapsed < time_limit)
 }
 
 fn main() {
+  // The smaller log goes first, since slow code would take too long to fail on the larger.
+  run_contest(200_000)
+  run_contest(1_000_000)
+}
+
+fn run_contest(log_size: Size) {
+  Console.print("{log_size} contacts")
   full_score = i128(log_size) * 0xffff_ffff * 2970
   var board = Scoreboard.new(itu_zones), quoted: i128 = 0
   timed(
