@@ -1,0 +1,24 @@
+// Uses the package as an importer does. zonemask.tests sees private names too, so it wouldn't
+// notice if one of these stopped being public.
+import zonemask { Contact, Refusal, Scoreboard, Zone, cq_zones, itu_zones }
+
+test "the example in README.md gives the answers that it shows" {
+  var board = Scoreboard.new(cq_zones)
+  board.add(1, Contact { band: :m20, zone: 14, points: 3 })
+  board.add(2, Contact { band: :m20, zone: 14, points: 3 })
+  expect board.score() == 6
+  expect board.quote(Contact { band: :m40, zone: 14, points: 1 }) == 8
+
+  _ = board.remove(1)
+  expect board.has_worked(:m20, 14)
+  expect Scoreboard.replay(cq_zones, board.entries()).needed(:m20).size == 39
+}
+
+test "a typed zone exists only from 1 to 90" {
+  number = each(Int.min_value(), -1, 0, 1, 90, 91, 128, Int.max_value())
+  expect (Zone.of(number) is not none) == (number == 1 or number == 90)
+}
+
+expect Scoreboard.new(cq_zones).zone_count == 40
+expect Scoreboard.new(itu_zones).zone_count == 90
+expect "{Refusal.id_in_use(7)}" == "the log already has an entry 7"
