@@ -17,6 +17,8 @@
 5. A zone is listed as needed on a band exactly when I have no contact in it there.
 6. Working a station never lowers my score, and removing that contact puts the score back.
 7. A call that's refused, such as deleting an entry twice, changes nothing.
+8. A contact that I type as 40m counts on 40m, and likewise for every band.
+9. A log that I saved with an earlier version is still read, with every contact on its band.
 
 ## Other rules
 - A contact with 0 points still counts its zone as a multiplier.
@@ -26,4 +28,6 @@
 - Every band counts. The caller leaves out contacts on bands that its contest doesn't use.
 - `entries()` lists the log in the order it was made, except that a removal moves the last entry
   into the gap.
-- In JSON, a band is written by its name in code, as `"m20"`, and not by its label.
+- In JSON, a band is written by its name in code, as `"m20"`, and not by its label. If a band is
+  ever renamed in code, it keeps the name that it was saved under.
+- A saved entry that lacks a field isn't read, since a guess would give a wrong score.

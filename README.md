@@ -53,17 +53,46 @@ These hold for every log and every mask. The scoring rules that they refer to ar
 and the rules about several calls are in proved.stet.
 - A zone's bit is set exactly when the log has a contact in that zone on that band. The score is the
   log's points times the number of those bits, so a zone counts once per band.
+- Logging a contact adds one multiplier if its zone is new on its band, and otherwise none. It
+  changes no bit but its own.
 - Removing the last contact in a zone clears its bit. Removing any other leaves it set, and no other
   bit or entry changes.
 - A quote equals the score after logging the contact less the score before, and is never negative.
-- Logging a contact and then removing it puts the masks and the score back.
+- Logging a contact and then removing it puts the masks and the score back. Removing any entry, of
+  any age, costs just what that contact would then be quoted, and never raises the score.
+- `entries()` lists the log in the order that it was logged or replayed, except that a removal moves
+  the last entry into the gap.
 - A log that replays in one order replays in every order, to the same masks and score. Replaying a
   scoreboard's own entries rebuilds its masks and score.
 - The zones needed on a band are exactly the contest's zones with no contact there, in order.
-- `add`, `quote` and `replay` fail only for the reasons above. A refused `add`, or the removal of an
-  entry that isn't there, changes nothing.
+- `add`, `quote` and `replay` fail only for the reasons above, and name the zone or the id at fault.
+  For `replay`, that's the first entry that's wrong. A refused `add`, or the removal of an entry that
+  isn't there, changes nothing.
+- A list of entries that's written as JSON reads back the same in the same version of this package.
+  That earlier versions' logs can be read is only tested.
+- `Band.from_label` finds a band by its label, in upper or lower case, and by no other text. That
+  each band has the right label is only tested.
+- `quote`, `add` and `remove` take a fixed number of steps at most, however long the log is, and
+  `quote` allocates nothing. This counts finding, adding or removing an id in a hash map as a fixed
+  cost, which is only true on average.
 - None of the calls in the table panics, overflows or loops forever, short of running out of memory.
 
+The proofs assume the claims of Stet's standard library. They take each contact's band, zone and
+points as you give them, and can't say whether this score is the one in your contest's rules.
+
 ## What's only tested
-Band labels, the JSON form of an entry, which reason a refusal gives, and speed. The tests also
-compare the package with a plain list of entries, and run a million contacts through it.
+- Each band's label is the wavelength in its name. The list of bands hasn't been compared with the
+  ADIF standard itself.
+- A log that was saved earlier, with a contact on every band, is still read and written the same way.
+  A saved log that's cut short, lacks a field or has an impossible value isn't read.
+- The limit of 90 zones, the values of `cq_zones` and `itu_zones`, the wording of a refusal, and the
+  answers in the example above.
+- Running time. A million contacts are logged, replayed and removed, and each of those has to take
+  under 10 s.
+
+The tests also compare the package with a plain list of entries, which is scored from scratch.
+
+## What's checked at run time
+A zone has to be from 1 to 90, and points have to fit a `u32`. Reading JSON fails on any other. If
+your code passes a plain Int as a `Zone`, it panics there when that's out of range, so use `Zone.of`
+for typed input.
