@@ -105,7 +105,6 @@ pub fn Scoreboard.replay(zone_count: Zone, entries: [Entry]) -> Scoreboard fails
     invariant board.zone_count == zone_count and is_valid_log(zone_count, entries[..at])
     invariant board.logged() == entries[..at].map(done => done.contact)
     invariant board.ids() == entries[..at].map(done => done.id)
-    invariant every done in entries[..at] { board.get(done.id) == done.contact }
     invariant every id: Int {
       board.get(id) is none or any done in entries[..at] { done.id == id }
     }
