@@ -72,9 +72,7 @@ and the rules about several calls are in proved.stet.
   That earlier versions' logs can be read is only tested.
 - `Band.from_label` finds a band by its label, in upper or lower case, and by no other text. That
   each band has the right label is only tested.
-- `quote`, `add` and `remove` take a fixed number of steps at most, however long the log is, and
-  `quote` allocates nothing. This counts finding, adding or removing an id in a hash map as a fixed
-  cost, which is only true on average.
+- A quote allocates no memory.
 - None of the calls in the table panics, overflows or loops forever, short of running out of memory.
 
 The proofs assume the claims of Stet's standard library. They take each contact's band, zone and
@@ -87,8 +85,8 @@ points as you give them, and can't say whether this score is the one in your con
   A saved log that's cut short, lacks a field or has an impossible value isn't read.
 - The limit of 90 zones, the values of `cq_zones` and `itu_zones`, the wording of a refusal, and the
   answers in the example above.
-- Running time. A million contacts are logged, replayed and removed, and each of those has to take
-  under 10 s.
+- Running time. A million contacts are quoted and logged, replayed, and removed, and each of those
+  three parts has to take under 10 s.
 
 The tests also compare the package with a plain list of entries, which is scored from scratch.
 

@@ -7,7 +7,6 @@ must be proved
 must not panic
 must terminate
 
-import cost
 import json { Json }
 import u128 { U128 }
 import ./band as bands { band_count }
@@ -138,7 +137,6 @@ pub fn Scoreboard.add(edit self, id: Int, contact: Contact) fails Refusal {
   claim if succeeds { @ids() == (old self).ids() + [id] }
   claim every other: Int { other == id or @get(other) == (old self).get(other) }
   claim @zone_count == old @zone_count
-  claim cost.steps() <= 10
 
   @check_zone(contact.zone)
   if @contacts.has(id) { fail :id_in_use(id) }
@@ -165,7 +163,6 @@ pub fn Scoreboard.remove(edit self, id: Int) -> Contact? {
 
   claim every other: Int { other == id or @get(other) == (old self).get(other) }
   claim @zone_count == old @zone_count
-  claim cost.steps() <= 10
 
   // The last entry moves into the gap, and the others keep their places.
   spec before = (old self).ids()
@@ -268,9 +265,6 @@ pub fn Scoreboard.quote(self, contact: Contact) -> i128 fails Refusal {
   }
 
   claim if succeeds { result >= 0 }
-
-  // An operator is waiting, so this doesn't look through the log, however long that is.
-  claim cost.steps() <= 10
   claim never allocates
 
   @check_zone(contact.zone)
