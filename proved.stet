@@ -1,5 +1,11 @@
 // Rules about several calls, each of which is a function that makes them. This file is only here
 // for its proofs, and the package's users can't import it.
+
+// zonemask.stet doesn't import this file, so its `must` lines don't reach these rules. A claim says
+// nothing of a call that panics, so they also need the second line to hold for every log.
+must be proved
+must not panic
+
 import json
 import ./scoring
 import ./zonemask { Band, Contact, Entry, Scoreboard, Zone, is_valid_log }
