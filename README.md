@@ -45,8 +45,8 @@ A contact's band is one of ADIF's 33, such as `:m160` or `:cm70`. For typed inpu
 `Band.from_label("20m")` and `Zone.of(n)`, which return none for what doesn't exist. You supply each
 contact's points (a `u32`), and decide what's a dupe.
 
-A quote takes constant time, as do `add` and `remove` on average. A million contacts are quoted and
-logged in about 0.1 s.
+A quote and the score take constant time, as do `add` and `remove` on average. A million contacts
+are quoted and logged in about 0.1 s.
 
 ## What's proved
 These hold for every log and every mask. The scoring rules that they refer to are in scoring.stet,
@@ -85,8 +85,8 @@ points as you give them, and can't say whether this score is the one in your con
   A saved log that's cut short, lacks a field or has an impossible value isn't read.
 - The limit of 90 zones, the values of `cq_zones` and `itu_zones`, the wording of a refusal, and the
   answers in the example above.
-- Running time. A million contacts are quoted and logged, replayed, and removed, and each of those
-  three parts has to take under 10 s.
+- Running time. A million contacts are quoted and logged, with the score read after each, and then
+  replayed and removed. Each of those three parts has to take under 10 s.
 
 The tests also compare the package with a plain list of entries, which is scored from scratch.
 

@@ -35,15 +35,17 @@ fn run_contest(log_size: Size) {
   full_score = i128(log_size) * 0xffff_ffff * 2970
   var board = Scoreboard.new(itu_zones), quoted: i128 = 0
   timed(
-    "quote and add",
+    "quote, add and score",
     () => for id in 0..log_size {
       quoted += board.quote(contact_for(id))
       board.add(id, contact_for(id))
+
+      // A logger shows the score after every contact, so that mustn't search the log either.
+      check("the sum of the quotes so far", board.score() == quoted)
     },
   )
 
   check("the score", board.score() == full_score)
-  check("the sum of the quotes", quoted == full_score)
   check("the zones needed", Band.all.all(band => board.needed(band).is_empty()))
 
   timed("save and replay backward", () => {
