@@ -2,12 +2,20 @@
 
 ## Open questions about the spec
 - **What is the score?** SPEC.md says only that zones multiply it. Here it's the points of all
-  contacts times the zones worked on all bands, as in CQ WW and the IARU HF Championship. The caller
-  says what each contact's points are, since every contest has its own table.
+  contacts times the zones worked on all bands. The caller says what each contact's points are,
+  since every contest has its own table. CQ WW also counts countries as multipliers, and the IARU HF
+  Championship counts headquarters stations, so in those the score and the quotes here are too low.
+  To match them, a contact would have to name its other multipliers, and its zone be optional.
 - **Does a second contact with the same station (a dupe) score?** SPEC.md has no call signs, so the
-  library can't tell. The caller leaves a dupe out, or gives it 0 points.
+  library can't tell. The caller leaves a dupe out, and logs it if the first contact is busted.
+  Giving it 0 points isn't enough, since it would earn a multiplier if its zone was miscopied. The
+  alternative is to keep a call sign in each contact.
 - **Does a saved log record deletions?** Here it holds just the contacts that still stand, since a
-  deletion couldn't be replayed "in any order".
+  deletion couldn't be replayed "in any order". `json.decode` skips a field that it doesn't know, so
+  an entry that a caller marks `"deleted":true` still scores.
+- **Should a saved log say which contest it's from?** Here it doesn't, and the caller gives `replay`
+  the number of zones. So an ITU log with no zone above 40 replays as a CQ log, with the same score
+  but the wrong zones needed. Saving the number would change the saved format.
 
 ## Rules that must always hold
 1. A zone counts once per band, however many contacts I make in it.

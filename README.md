@@ -3,6 +3,8 @@
 A Stet package for radio contest loggers. It keeps each band's worked zones as a bit mask of up to 90
 zones, and says exactly what a proposed contact would add to the score. The score is the points of
 all contacts times the multipliers, and a zone is one multiplier on each band where it's worked.
+Only zones count, so if your contest has other multipliers, as CQ WW has countries, this isn't its
+whole score.
 
 Add it to your project with `stet add PATH/TO/THIS/FOLDER radio/zonemask`, and then:
 
@@ -43,7 +45,8 @@ demo/main.stet is a longer example, which also saves its log.
 
 A contact's band is one of ADIF's 33, such as `:m160` or `:cm70`. For typed input, use
 `Band.from_label("20m")` and `Zone.of(n)`, which return none for what doesn't exist. You supply each
-contact's points (a `u32`), and decide what's a dupe.
+contact's points (a `u32`), and leave out dupes, since even a contact with 0 points counts its zone.
+The entries don't hold the contest's `zone_count`, so save that beside them.
 
 A quote and the score take constant time, as do `add` and `remove` on average. A million contacts
 are quoted and logged in about 0.1 s.
