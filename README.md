@@ -75,7 +75,8 @@ and the rules about several calls are in proved.stet.
   That earlier versions' logs can be read is only tested.
 - `Band.from_label` finds a band by its label, in upper or lower case, and by no other text. That
   each band has the right label is only tested.
-- A quote allocates no memory.
+- A quote allocates no memory. The compiler checks that for this package's own build, and not for
+  your program or for JavaScript.
 - None of the calls in the table panics, overflows or loops forever, short of running out of memory.
 
 The proofs assume the claims of Stet's standard library. They take each contact's band, zone and
