@@ -9,9 +9,10 @@ must terminate
 
 import json { Json }
 import u128 { U128 }
-import ./band as bands { band_count }
+import ./band as bands
 import ./scoring { contacts_in, is_worked, multipliers_of, points_of, score_of, zones_worked }
-import ./mask as masks { Mask, max_zones }
+import ./mask as masks
+import ./totals { Totals }
 
 pub type Band = bands.Band
 pub type Zone = masks.Zone
@@ -42,38 +43,16 @@ pub type Scoreboard {
   pub readonly zone_count: Zone,
   // The log, by the caller's ids. The other fields are kept in step with it.
   contacts: Map<Int, Contact>,
-  worked: [Mask; band_count],
-  // The number of contacts in each zone of each band, so that a removal needn't search the log.
-  tallies: [[Size; max_zones]; band_count],
-  point_total: i128,
-  multiplier_total: Int,
+  totals: Totals,
 }
   claim every _, contact in @contacts { contact.zone <= @zone_count }
-  claim every band: Band {
-    every zone: Zone {
-      @tallies[Int(band)][zone - 1] == contacts_in(@contacts.values(), band, zone)
-    }
-  }
-  claim every band: Band {
-    every zone: Zone {
-      @worked[Int(band)].has_bit_for(zone) == (@tallies[Int(band)][zone - 1] > 0)
-    }
-  }
-  claim @point_total == points_of(@contacts.values())
-  claim @multiplier_total == @worked.sum(mask => mask.zones_set())
+  claim is_permutation(@totals.counted, @contacts.values())
 
 // Starts an empty log, for a contest whose zones are numbered from 1 to zone_count.
 pub fn Scoreboard.new(zone_count: Zone) -> Scoreboard {
   claim result.zone_count == zone_count and result.logged().is_empty()
 
-  Scoreboard {
-    zone_count,
-    contacts: Map(),
-    worked: [Mask.empty(); band_count],
-    tallies: [[0; max_zones]; band_count],
-    point_total: 0,
-    multiplier_total: 0,
-  }
+  Scoreboard { zone_count, contacts: Map(), totals: Totals.new() }
 }
 
 // Rebuilds a scoreboard from a saved log, whose entries may be in any order. It fails at the first
@@ -142,13 +121,7 @@ pub fn Scoreboard.add(edit self, id: Int, contact: Contact) fails Refusal {
   if @contacts.has(id) { fail :id_in_use(id) }
 
   @contacts[id] = contact
-  @point_total += contact.points
-  edit tally = @tallies[Int(contact.band)][contact.zone - 1]
-  tally += 1
-  if tally == 1 {
-    @worked[Int(contact.band)].add(contact.zone)
-    @multiplier_total += 1
-  }
+  @totals.add(contact)
 }
 
 // Takes a deleted or busted entry out of the log, and returns its contact. If the log has no such
@@ -187,14 +160,7 @@ pub fn Scoreboard.remove(edit self, id: Int) -> Contact? {
   }
 
   contact = try @contacts.swap_remove(id)
-  @point_total -= contact.points
-  edit tally = @tallies[Int(contact.band)][contact.zone - 1]
-  tally -= 1
-  if tally == 0 {
-    @worked[Int(contact.band)].remove(contact.zone)
-    @multiplier_total -= 1
-  }
-
+  @totals.remove(contact)
   contact
 }
 
@@ -204,7 +170,7 @@ pub fn Scoreboard.get(self, id: Int) -> Contact? { @contacts.get(id) }
 pub fn Scoreboard.has_worked(self, band: Band, zone: Zone) -> Bool {
   claim result == is_worked(@logged(), band, zone)
 
-  @worked[Int(band)].has(zone)
+  @totals.mask(band).has(zone)
 }
 
 // Returns a band's worked zones, in which zone n is bit n - 1, counting from the lowest.
@@ -214,7 +180,7 @@ pub fn Scoreboard.mask(self, band: Band) -> U128 {
       and has_bit(result.high, k) == is_worked(@logged(), band, k + 65)
   }
 
-  @worked[Int(band)].bits
+  @totals.mask(band).bits
 }
 
 // Lists the contest's zones that haven't been worked on a band, lowest first.
@@ -225,35 +191,34 @@ pub fn Scoreboard.needed(self, band: Band) -> List<Zone> {
 
   claim every i in 1..result.size { result[i - 1] < result[i] }
 
-  @worked[Int(band)].missing_up_to(@zone_count)
+  @totals.mask(band).missing_up_to(@zone_count)
 }
 
 // Returns the number of zones that have been worked on a band.
 pub fn Scoreboard.multipliers_on(self, band: Band) -> Int {
   claim result == zones_worked(@logged(), band)
 
-  @worked[Int(band)].count()
+  @totals.mask(band).count()
 }
 
 // Returns the number of zones that have been worked, added up over all bands.
 pub fn Scoreboard.multipliers(self) -> Int {
   claim result == multipliers_of(@logged())
 
-  proof masks_give_multipliers(self)
-  @multiplier_total
+  @totals.multipliers()
 }
 
 // Returns the points of all contacts. This and the score are i128s, which no log can overflow.
 pub fn Scoreboard.points(self) -> i128 {
   claim result == points_of(@logged())
 
-  @point_total
+  @totals.points
 }
 
 pub fn Scoreboard.score(self) -> i128 {
   claim result == score_of(@logged())
 
-  @points() * @multipliers()
+  @totals.score()
 }
 
 // Returns exactly what logging a contact now would add to the score, without logging it.
@@ -268,12 +233,7 @@ pub fn Scoreboard.quote(self, contact: Contact) -> i128 fails Refusal {
   claim never allocates
 
   @check_zone(contact.zone)
-  proof scoring.one_more_contact(@logged(), contact)
-  gain = i128(contact.points) * @multipliers()
-  if @has_worked(contact.band, contact.zone) { return gain }
-
-  // A new multiplier also counts every point once more, including this contact's.
-  gain + @points() + contact.points
+  @totals.quote(contact)
 }
 
 fn Scoreboard.check_zone(self, zone: Zone) fails Refusal {
@@ -296,23 +256,4 @@ pub spec fn is_valid_log(zone_count: Zone, entries: [Entry]) -> Bool {
 // The reason that a refused entry is given. If both apply, it's the zone.
 pub spec fn reason_for(zone_count: Zone, id: Int, contact: Contact) -> Refusal {
   if contact.zone > zone_count { :zone_outside_contest(contact.zone) } else { :id_in_use(id) }
-}
-
-proof fn mask_gives_zones(board: Scoreboard, band: Band) {
-  claim board.worked[Int(band)].zones_set() == zones_worked(board.logged(), band)
-}
-
-proof fn masks_give_multipliers(board: Scoreboard) {
-  claim board.worked.sum(mask => mask.zones_set()) == multipliers_of(board.logged())
-
-  prove every band: Band {
-    board.worked[Int(band)].zones_set() == zones_worked(board.logged(), band)
-  } by {
-    mask_gives_zones(board, band)
-  }
-
-  // The masks are in the same order as Band.all, so the two sums have the same terms.
-  bands.bands_are_in_order()
-  prove board.worked.map(mask => mask.zones_set())
-    == Band.all.map(band => zones_worked(board.logged(), band))
 }

@@ -1,0 +1,108 @@
+// Running totals of a set of contacts, from which the masks and the score are read.
+import ./band as bands { Band, band_count }
+import ./mask { Mask, Zone, max_zones }
+import ./scoring {
+  Contact, contacts_in, is_worked, multipliers_of, points_of, score_of, zones_worked,
+}
+
+// A Map holds fewer entries than this, so no log has more contacts.
+pub const max_contacts = 1 << 32
+
+pub type Totals {
+  // The contacts that have been added and not removed, in no particular order.
+  pub readonly counted: ProofOnly<List<Contact>>,
+  worked: [Mask; band_count],
+  // The number of contacts in each zone of each band, so that a removal needn't search the log.
+  zone_tallies: [[Size; max_zones]; band_count],
+  pub readonly points: i128,
+  multiplier_total: Int,
+}
+  claim @counted.size <= max_contacts
+  claim every band: Band {
+    every zone: Zone {
+      @zone_tallies[Int(band)][zone - 1] == contacts_in(@counted, band, zone)
+    }
+  }
+  claim every band: Band {
+    every zone: Zone {
+      @worked[Int(band)].has_bit_for(zone) == (@zone_tallies[Int(band)][zone - 1] > 0)
+    }
+  }
+  claim @points == points_of(@counted)
+  claim @multiplier_total == multipliers_of(@counted)
+
+pub fn Totals.new() -> Totals {
+  claim result.counted.is_empty()
+
+  Totals {
+    counted: proof_only([]),
+    worked: [Mask.empty(); band_count],
+    zone_tallies: [[0; max_zones]; band_count],
+    points: 0,
+    multiplier_total: 0,
+  }
+}
+
+pub fn Totals.add(edit self, contact: Contact) {
+  proved require @counted.size < max_contacts
+  claim @counted == old @counted + [contact]
+
+  proof scoring.one_more_contact(@counted, contact)
+  @counted = proof_only(@counted + [contact])
+  @points += contact.points
+  edit tally = @zone_tallies[Int(contact.band)][contact.zone - 1]
+  tally += 1
+  if tally == 1 {
+    @worked[Int(contact.band)].add(contact.zone)
+    @multiplier_total += 1
+  }
+}
+
+pub fn Totals.remove(edit self, contact: Contact) {
+  proved require @counted.has(contact)
+  claim is_permutation(@counted + [contact], old @counted)
+
+  spec rest = @counted.without(@counted.find(contact) else 0)
+  proof scoring.scoring_ignores_order(rest + [contact], @counted)
+  proof scoring.one_more_contact(rest, contact)
+  @counted = proof_only(rest)
+  @points -= contact.points
+  edit tally = @zone_tallies[Int(contact.band)][contact.zone - 1]
+  tally -= 1
+  if tally == 0 {
+    @worked[Int(contact.band)].remove(contact.zone)
+    @multiplier_total -= 1
+  }
+}
+
+pub fn Totals.mask(self, band: Band) -> Mask {
+  claim every zone: Int { result.has_bit_for(zone) == is_worked(@counted, band, zone) }
+  claim result.zones_set() == zones_worked(@counted, band)
+
+  @worked[Int(band)]
+}
+
+pub fn Totals.multipliers(self) -> Int {
+  claim result == multipliers_of(@counted)
+
+  @multiplier_total
+}
+
+pub fn Totals.score(self) -> i128 {
+  claim result == score_of(@counted)
+
+  @points * @multipliers()
+}
+
+// Returns what adding a contact would add to the score.
+pub fn Totals.quote(self, contact: Contact) -> i128 {
+  claim result == score_of(@counted + [contact]) - score_of(@counted)
+  claim result >= 0
+
+  proof scoring.one_more_contact(@counted, contact)
+  gain = i128(contact.points) * @multipliers()
+  if @mask(contact.band).has(contact.zone) { return gain }
+
+  // A new multiplier also counts every point once more, including this contact's.
+  gain + @points + contact.points
+}
