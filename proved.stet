@@ -8,7 +8,7 @@ must not panic
 
 import json
 import ./scoring
-import ./zonemask { Band, Contact, Entry, Scoreboard, Zone, is_valid_log }
+import ./zonemask { Band, Contact, Country, Entry, Scoreboard, Zone, is_valid_log }
 
 // A quote is the difference between the scores before and after logging the contact, and logging it
 // never lowers the score.
@@ -70,14 +70,15 @@ pub fn removal_costs_its_quote(take board: Scoreboard, id: Int) -> Bool {
   before - board.score() == board.quote(removed) and board.score() <= before
 }
 
-// No zone is counted twice, and none is credited to the wrong band. This is said in terms of the
-// calls alone, so that it doesn't share a mistake in scoring.stet.
+// No zone or country is counted twice, and none is credited to the wrong band. This is said in
+// terms of the calls alone, so that it doesn't share a mistake in scoring.stet.
 pub fn only_a_new_zone_counts(
   board: Scoreboard,
   id: Int,
   contact: Contact,
   band: Band,
   zone: Zone,
+  country: Country,
 ) -> Bool {
   require contact.zone <= board.zone_count, board.get(id) is none
   claim succeeds and result
@@ -86,9 +87,13 @@ pub fn only_a_new_zone_counts(
   changed.add(id, contact)
   proof scoring.one_more_contact(board.logged(), contact)
   is_new = not board.has_worked(contact.band, contact.zone)
+  is_new_country = contact.country is some(own) and not board.has_worked_country(contact.band, own)
   is_own = band == contact.band and zone == contact.zone
-  changed.multipliers() == board.multipliers() + Int(is_new)
+  is_own_country = band == contact.band and country == contact.country
+  changed.multipliers() == board.multipliers() + Int(is_new) + Int(is_new_country)
     and changed.has_worked(band, zone) == (is_own or board.has_worked(band, zone))
+    and changed.has_worked_country(band, country)
+      == (is_own_country or board.has_worked_country(band, country))
 }
 
 proof fn same_log_same_result(a: Scoreboard, b: Scoreboard, band: Band) {

@@ -2,8 +2,13 @@
 import ./band { Band }
 import ./mask { Zone, all_zones }
 
+pub const max_country = 999
+
+// A country's number, which the caller looks up.
+pub type Country = Int where 1 <= it <= max_country
+
 // Each contest has its own table of points, so the caller works them out.
-pub data Contact { band: Band, zone: Zone, points: u32 }
+pub data Contact { band: Band, zone: Zone, points: u32, country: Country? = none }
 
 // These are the scoring rules that the claims refer to. They know nothing of masks or running
 // totals, and are never compiled.
@@ -20,23 +25,51 @@ pub spec fn zones_worked(contacts: [Contact], band: Band) -> Int {
   all_zones().count(zone => is_worked(contacts, band, zone))
 }
 
+pub spec fn contacts_with(contacts: [Contact], band: Band, country: Int) -> Int {
+  contacts.count(
+    contact => contact.band == band and contact.country is some(own) and own == country
+  )
+}
+
+pub spec fn is_country_worked(contacts: [Contact], band: Band, country: Int) -> Bool {
+  contacts_with(contacts, band, country) > 0
+}
+
+spec fn all_countries() -> List<Int> { range_list(1, max_country + 1) }
+
+pub spec fn countries_worked(contacts: [Contact], band: Band) -> Int {
+  all_countries().count(country => is_country_worked(contacts, band, country))
+}
+
+pub spec fn band_multipliers(contacts: [Contact], band: Band) -> Int {
+  zones_worked(contacts, band) + countries_worked(contacts, band)
+}
+
 pub spec fn multipliers_of(contacts: [Contact]) -> Int {
-  Band.all.sum(band => zones_worked(contacts, band))
+  Band.all.sum(band => band_multipliers(contacts, band))
 }
 
 pub spec fn points_of(contacts: [Contact]) -> Int { contacts.sum(contact => contact.points) }
 
 pub spec fn score_of(contacts: [Contact]) -> Int { points_of(contacts) * multipliers_of(contacts) }
 
-// A contact adds one multiplier if its zone is new on its band, and otherwise none.
+pub spec fn has_new_zone(contacts: [Contact], contact: Contact) -> Bool {
+  not is_worked(contacts, contact.band, contact.zone)
+}
+
+pub spec fn has_new_country(contacts: [Contact], contact: Contact) -> Bool {
+  contact.country is some(country) and not is_country_worked(contacts, contact.band, country)
+}
+
+// A contact adds one multiplier if its zone is new on its band, and one if its country is.
 pub proof fn one_more_contact(contacts: [Contact], contact: Contact) {
-  claim multipliers_of(contacts + [contact])
-    == multipliers_of(contacts) + Int(not is_worked(contacts, contact.band, contact.zone))
+  spec gain = Int(has_new_zone(contacts, contact)) + Int(has_new_country(contacts, contact))
+
+  claim multipliers_of(contacts + [contact]) == multipliers_of(contacts) + gain
 
   prove every band: Band {
-    zones_worked(contacts + [contact], band)
-      == zones_worked(contacts, band)
-        + Int(band == contact.band and not is_worked(contacts, band, contact.zone))
+    band_multipliers(contacts + [contact], band)
+      == band_multipliers(contacts, band) + if band == contact.band { gain } else { 0 }
   } by {
     one_more_on_band(contacts, contact, band)
   }
@@ -44,21 +77,31 @@ pub proof fn one_more_contact(contacts: [Contact], contact: Contact) {
   sum_differs_at(
     Band.all,
     Int(contact.band),
-    band => zones_worked(contacts + [contact], band),
-    band => zones_worked(contacts, band),
+    band => band_multipliers(contacts + [contact], band),
+    band => band_multipliers(contacts, band),
   )
 }
 
-proof fn one_more_on_band(contacts: [Contact], contact: Contact, band: Band) {
+pub proof fn one_more_on_band(contacts: [Contact], contact: Contact, band: Band) {
   claim zones_worked(contacts + [contact], band)
-    == zones_worked(contacts, band)
-      + Int(band == contact.band and not is_worked(contacts, band, contact.zone))
+    == zones_worked(contacts, band) + Int(band == contact.band and has_new_zone(contacts, contact))
+
+  claim countries_worked(contacts + [contact], band)
+    == countries_worked(contacts, band)
+      + Int(band == contact.band and has_new_country(contacts, contact))
 
   count_differs_at(
     all_zones(),
     contact.zone - 1,
     zone => is_worked(contacts + [contact], band, zone),
     zone => is_worked(contacts, band, zone),
+  )
+
+  count_differs_at(
+    all_countries(),
+    (contact.country else 1) - 1,
+    country => is_country_worked(contacts + [contact], band, country),
+    country => is_country_worked(contacts, band, country),
   )
 }
 

@@ -2,7 +2,8 @@
 import ./band as bands { Band, band_count }
 import ./mask { Mask, Zone, max_zones }
 import ./scoring {
-  Contact, contacts_in, is_worked, multipliers_of, points_of, score_of, zones_worked,
+  Contact, Country, contacts_in, contacts_with, countries_worked, is_worked, multipliers_of,
+  points_of, score_of, zones_worked,
 }
 
 // A Map holds fewer entries than this, so no log has more contacts.
@@ -14,6 +15,9 @@ pub type Totals {
   worked: [Mask; band_count],
   // The number of contacts in each zone of each band, so that a removal needn't search the log.
   zone_tallies: [[Size; max_zones]; band_count],
+  // Likewise for countries, of which a log has too few to be worth a table.
+  country_tallies: Map<(Band, Country), Size>,
+  country_counts: [Size; band_count],
   pub readonly points: i128,
   multiplier_total: Int,
 }
@@ -28,6 +32,14 @@ pub type Totals {
       @worked[Int(band)].has_bit_for(zone) == (@zone_tallies[Int(band)][zone - 1] > 0)
     }
   }
+  claim every band: Band {
+    every country: Country {
+      (@country_tallies.get((band, country)) else 0) == contacts_with(@counted, band, country)
+    }
+  }
+  claim every band: Band {
+    @country_counts[Int(band)] == countries_worked(@counted, band)
+  }
   claim @points == points_of(@counted)
   claim @multiplier_total == multipliers_of(@counted)
 
@@ -38,6 +50,8 @@ pub fn Totals.new() -> Totals {
     counted: proof_only([]),
     worked: [Mask.empty(); band_count],
     zone_tallies: [[0; max_zones]; band_count],
+    country_tallies: Map(),
+    country_counts: [0; band_count],
     points: 0,
     multiplier_total: 0,
   }
@@ -54,6 +68,14 @@ pub fn Totals.add(edit self, contact: Contact) {
   tally += 1
   if tally == 1 {
     @worked[Int(contact.band)].add(contact.zone)
+    @multiplier_total += 1
+  }
+
+  country = contact.country else return
+  edit country_tally = @country_tallies.get_or_insert((contact.band, country), 0)
+  country_tally += 1
+  if country_tally == 1 {
+    @country_counts[Int(contact.band)] += 1
     @multiplier_total += 1
   }
 }
@@ -73,6 +95,14 @@ pub fn Totals.remove(edit self, contact: Contact) {
     @worked[Int(contact.band)].remove(contact.zone)
     @multiplier_total -= 1
   }
+
+  country = contact.country else return
+  edit country_tally = @country_tallies[(contact.band, country)]
+  country_tally -= 1
+  if country_tally == 0 {
+    @country_counts[Int(contact.band)] -= 1
+    @multiplier_total -= 1
+  }
 }
 
 pub fn Totals.mask(self, band: Band) -> Mask {
@@ -80,6 +110,18 @@ pub fn Totals.mask(self, band: Band) -> Mask {
   claim result.zones_set() == zones_worked(@counted, band)
 
   @worked[Int(band)]
+}
+
+pub fn Totals.country_tally(self, band: Band, country: Country) -> Size {
+  claim result == contacts_with(@counted, band, country)
+
+  @country_tallies.get((band, country)) else 0
+}
+
+pub fn Totals.countries_on(self, band: Band) -> Size {
+  claim result == countries_worked(@counted, band)
+
+  @country_counts[Int(band)]
 }
 
 pub fn Totals.multipliers(self) -> Int {
@@ -100,9 +142,11 @@ pub fn Totals.quote(self, contact: Contact) -> i128 {
   claim result >= 0
 
   proof scoring.one_more_contact(@counted, contact)
-  gain = i128(contact.points) * @multipliers()
-  if @mask(contact.band).has(contact.zone) { return gain }
+  var multipliers = @multipliers()
+  if not @mask(contact.band).has(contact.zone) { multipliers += 1 }
+  if contact.country is some(country) and @country_tally(contact.band, country) == 0 {
+    multipliers += 1
+  }
 
-  // A new multiplier also counts every point once more, including this contact's.
-  gain + @points + contact.points
+  (@points + contact.points) * multipliers - @score()
 }

@@ -1,5 +1,6 @@
-// Keeps the zones that have been worked on each band of a radio contest, and the score that they
-// give: the points of all contacts, times the zones worked on all bands.
+// Keeps the zones and countries that have been worked on each band of a radio contest, and the
+// score that they give: the points of all contacts, times the zones and countries worked on all
+// bands.
 
 pub module
 
@@ -10,12 +11,15 @@ must terminate
 import json { Json }
 import u128 { U128 }
 import ./band as bands
-import ./scoring { contacts_in, is_worked, multipliers_of, points_of, score_of, zones_worked }
+import ./scoring {
+  band_multipliers, contacts_in, is_country_worked, is_worked, multipliers_of, points_of, score_of,
+}
 import ./mask as masks
 import ./totals { Totals }
 
 pub type Band = bands.Band
 pub type Zone = masks.Zone
+pub type Country = scoring.Country
 pub type Contact = scoring.Contact
 
 // A contact under its id, as it's kept in a saved log.
@@ -173,6 +177,12 @@ pub fn Scoreboard.has_worked(self, band: Band, zone: Zone) -> Bool {
   @totals.mask(band).has(zone)
 }
 
+pub fn Scoreboard.has_worked_country(self, band: Band, country: Country) -> Bool {
+  claim result == is_country_worked(@logged(), band, country)
+
+  @totals.country_tally(band, country) > 0
+}
+
 // Returns a band's worked zones, in which zone n is bit n - 1, counting from the lowest.
 pub fn Scoreboard.mask(self, band: Band) -> U128 {
   claim every k in 0..64 {
@@ -194,14 +204,14 @@ pub fn Scoreboard.needed(self, band: Band) -> List<Zone> {
   @totals.mask(band).missing_up_to(@zone_count)
 }
 
-// Returns the number of zones that have been worked on a band.
+// Returns the number of zones and countries that have been worked on a band.
 pub fn Scoreboard.multipliers_on(self, band: Band) -> Int {
-  claim result == zones_worked(@logged(), band)
+  claim result == band_multipliers(@logged(), band)
 
-  @totals.mask(band).count()
+  @totals.mask(band).count() + @totals.countries_on(band)
 }
 
-// Returns the number of zones that have been worked, added up over all bands.
+// Returns the number of zones and countries that have been worked, added up over all bands.
 pub fn Scoreboard.multipliers(self) -> Int {
   claim result == multipliers_of(@logged())
 

@@ -6,7 +6,7 @@ import zonemask { Contact, Entry, Scoreboard, cq_zones }
 fn describe(contact: Contact) -> Text { "zone {contact.zone} on {contact.band.label}" }
 
 fn print_score(board: Scoreboard) {
-  Console.print("{board.points()} points x {board.multipliers()} zones = {board.score()}")
+  Console.print("{board.points()} points x {board.multipliers()} multipliers = {board.score()}")
 }
 
 fn main() {
