@@ -1,5 +1,6 @@
 // A contact, and what a list of contacts scores.
 import ./band { Band }
+import ./call_sign { CallSign }
 import ./mask { Zone, all_zones }
 
 pub const max_country = 999
@@ -7,8 +8,17 @@ pub const max_country = 999
 // A country's number, which the caller looks up.
 pub type Country = Int where 1 <= it <= max_country
 
+// Who was worked, and when. The time can be in any unit, such as seconds since 1970.
+pub data Call { sign: CallSign, time: Int }
+
 // Each contest has its own table of points, so the caller works them out.
-pub data Contact { band: Band, zone: Zone, points: u32, country: Country? = none }
+pub data Contact {
+  band: Band,
+  zone: Zone,
+  points: u32,
+  call: Call? = none,
+  country: Country? = none,
+}
 
 // These are the scoring rules that the claims refer to. They know nothing of masks or running
 // totals, and are never compiled.

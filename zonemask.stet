@@ -11,6 +11,7 @@ must terminate
 import json { Json }
 import u128 { U128 }
 import ./band as bands
+import ./call_sign
 import ./scoring {
   band_multipliers, contacts_in, is_country_worked, is_worked, multipliers_of, points_of, score_of,
 }
@@ -19,6 +20,8 @@ import ./totals { Totals }
 
 pub type Band = bands.Band
 pub type Zone = masks.Zone
+pub type CallSign = call_sign.CallSign
+pub type Call = scoring.Call
 pub type Country = scoring.Country
 pub type Contact = scoring.Contact
 

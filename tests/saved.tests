@@ -2,7 +2,7 @@
 // these tests fails, mend the code and leave the saved text alone. A band can be renamed in code
 // and keep its saved name, with `Band is Json { new_name as "old_name" }`.
 import json
-import zonemask { Band, Contact, Entry, Scoreboard, cq_zones, itu_zones }
+import zonemask { Band, Call, CallSign, Contact, Entry, Scoreboard, cq_zones, itu_zones }
 
 // Entry n is a 3-point contact in zone n, on the band that has the nth of these labels. They're
 // text, so that a tool that renames a band doesn't change them too.
@@ -61,4 +61,42 @@ test "a log that was cut short isn't read" {
   for size in 0..every_band.trim_end().size {
     expect json.decode<List<Entry>>(every_band[..size]) fails json.Error { .. }
   }
+}
+
+// README.md shows this form.
+const full_entry = `{"id":7,"contact":{"band":"m20","zone":14,"points":3,"call":{"sign":"DL1ABC","time":100},"country":230}}`
+
+test "an entry is saved with its call sign, time and country" {
+  sign = CallSign.of("dl1abc") else panic("it's a call sign")
+  call = Call { sign, time: 100 }
+  entry = Entry { id: 7, contact: Contact { band: :m20, zone: 14, points: 3, call, country: 230 } }
+  expect json.encode(entry) == full_entry
+  expect json.decode<Entry>(full_entry) == entry
+  expect json.decode<Entry>(full_entry.replace("DL1ABC", "dl1Abc")) == entry
+}
+
+test "a saved time can be any whole number" {
+  time = each(Int.min_value(), -1, 0, Int.max_value())
+  expect json.decode<Entry>(full_entry.replace("100", "{time}")).contact.call?.time == time
+}
+
+test "a saved entry with an impossible call sign isn't read" {
+  sign = each("", "K1", "ABCDEFGHIJKLMNOPQRSTU", "DL1 ABC", "DL1ABC ", "DL1ÄBC")
+  expect json.decode<Entry>(full_entry.replace("DL1ABC", sign)) fails json.Error {
+    path: "contact.call.sign",
+    ..,
+  }
+}
+
+test "a saved entry with just one of call sign and time isn't read" {
+  (good, bad) = each(
+    (`,"time":100`, ""),
+    (`"sign":"DL1ABC",`, ""),
+    ("100", "null"),
+    ("100", "100.5"),
+    (`"DL1ABC"`, "null"),
+    (`{"sign":"DL1ABC","time":100}`, `"DL1ABC"`),
+  )
+
+  expect json.decode<Entry>(full_entry.replace(good, bad)) fails json.Error { .. }
 }
