@@ -1,4 +1,5 @@
 // A contact, and what a list of contacts scores.
+import json { Json }
 import ./band { Band }
 import ./call_sign { CallSign }
 import ./mask { Zone, all_zones }
@@ -20,8 +21,27 @@ pub data Contact {
   country: Country? = none,
 }
 
+// A contact under its id, as it's kept in a saved log.
+pub data Entry { id: Int, contact: Contact }
+
+pub Entry is Json
+
 // These are the scoring rules that the claims refer to. They know nothing of masks or running
 // totals, and are never compiled.
+
+// The order in which one station's entries count. It's only asked of entries with call signs.
+pub spec fn comes_first(a: Entry, b: Entry) -> Bool {
+  (x, y) = (a.contact, b.contact)
+  (x_time, y_time) = (x.call?.time else 0, y.call?.time else 0)
+  if x_time != y_time { return x_time < y_time }
+  if x.points != y.points { return x.points > y.points }
+  if x.zone != y.zone { return x.zone < y.zone }
+  if x.country != y.country {
+    return y.country is some(higher) and (x.country is not some(lower) or lower < higher)
+  }
+
+  a.id < b.id
+}
 
 pub spec fn contacts_in(contacts: [Contact], band: Band, zone: Int) -> Int {
   contacts.count(contact => contact.band == band and contact.zone == zone)

@@ -8,7 +8,6 @@ must be proved
 must not panic
 must terminate
 
-import json { Json }
 import u128 { U128 }
 import ./band as bands
 import ./call_sign
@@ -24,11 +23,7 @@ pub type CallSign = call_sign.CallSign
 pub type Call = scoring.Call
 pub type Country = scoring.Country
 pub type Contact = scoring.Contact
-
-// A contact under its id, as it's kept in a saved log.
-pub data Entry { id: Int, contact: Contact }
-
-pub Entry is Json
+pub type Entry = scoring.Entry
 
 // The numbers of zones in the two usual maps.
 pub const cq_zones = 40

@@ -1,3 +1,5 @@
+import json
+
 fn on(band: Band, zone: Zone, points: u32) -> Contact { Contact { band, zone, points } }
 
 fn ids_of(board: Scoreboard) -> List<Int> { board.entries().map(entry => entry.id) }
