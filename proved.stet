@@ -11,15 +11,17 @@ import ./scoring
 import ./zonemask { Band, Contact, Country, Entry, Scoreboard, Zone, is_valid_log }
 
 // A quote is the difference between the scores before and after logging the contact, and logging it
-// never lowers the score.
+// never lowers the score unless it takes over.
 pub fn quote_is_kept(take board: Scoreboard, id: Int, contact: Contact) -> Bool {
   require contact.zone <= board.zone_count, board.get(id) is none
   claim succeeds and result
 
   before = board.score()
   quote = board.quote(contact)
+  was_worked = is_station_worked(board, contact)
   board.add(id, contact)
-  board.score() - before == quote and board.score() >= before
+  took_over = was_worked and board.status(id) == :counts
+  board.score() - before == quote and (board.score() >= before or took_over)
 }
 
 // If a log can be replayed, then so can any other order of it, with the same masks and score.
@@ -59,15 +61,15 @@ pub fn remove_undoes_add(board: Scoreboard, id: Int, contact: Contact, band: Ban
 }
 
 // Removing any entry, however long ago it was logged, costs just what working that station again
-// would bring, and so never raises the score.
+// would bring, and so never raises the score unless a dupe takes over.
 pub fn removal_costs_its_quote(take board: Scoreboard, id: Int) -> Bool {
   claim succeeds and result
 
   before = board.score()
-  spec log = board.logged()
+  counted = board.status(id) == :counts
   removed = board.remove(id) else return board.score() == before
-  proof scoring.scoring_ignores_order(board.logged() + [removed], log)
-  before - board.score() == board.quote(removed) and board.score() <= before
+  was_taken_over = counted and is_station_worked(board, removed)
+  before - board.score() == board.quote(removed) and (board.score() <= before or was_taken_over)
 }
 
 // No zone or country is counted twice, and none is credited to the wrong band. This is said in
@@ -81,11 +83,12 @@ pub fn only_a_new_zone_counts(
   country: Country,
 ) -> Bool {
   require contact.zone <= board.zone_count, board.get(id) is none
+  require not is_station_worked(board, contact)
   claim succeeds and result
 
   var changed = copy board
   changed.add(id, contact)
-  proof scoring.one_more_contact(board.logged(), contact)
+  proof scoring.one_more_contact(board.counted(), contact)
   is_new = not board.has_worked(contact.band, contact.zone)
   is_new_country = contact.country is some(own) and not board.has_worked_country(contact.band, own)
   is_own = band == contact.band and zone == contact.zone
@@ -96,9 +99,14 @@ pub fn only_a_new_zone_counts(
       == (is_own_country or board.has_worked_country(band, country))
 }
 
+// Says whether the log has a contact with this one's call sign on its band.
+pub fn is_station_worked(board: Scoreboard, contact: Contact) -> Bool {
+  contact.call is some(call) and board.counting_entry(contact.band, call.sign) is not none
+}
+
 proof fn same_log_same_result(a: Scoreboard, b: Scoreboard, band: Band) {
-  require is_permutation(a.logged(), b.logged())
+  require is_permutation(a.log(), b.log())
   claim a.mask(band) == b.mask(band) and a.score() == b.score()
 
-  scoring.scoring_ignores_order(a.logged(), b.logged())
+  scoring.scoring_ignores_order(a.counted(), b.counted())
 }

@@ -29,6 +29,15 @@ pub Entry is Json
 // These are the scoring rules that the claims refer to. They know nothing of masks or running
 // totals, and are never compiled.
 
+pub spec fn is_with(contact: Contact, band: Band, sign: CallSign) -> Bool {
+  contact.band == band and contact.call is some(call) and call.sign == sign
+}
+
+// Both have the same call sign, and are on the same band.
+pub spec fn are_rivals(a: Contact, b: Contact) -> Bool {
+  b.call is some(call) and is_with(a, b.band, call.sign)
+}
+
 // The order in which one station's entries count. It's only asked of entries with call signs.
 pub spec fn comes_first(a: Entry, b: Entry) -> Bool {
   (x, y) = (a.contact, b.contact)
@@ -41,6 +50,22 @@ pub spec fn comes_first(a: Entry, b: Entry) -> Bool {
   }
 
   a.id < b.id
+}
+
+pub spec fn is_dupe(log: [Entry], entry: Entry) -> Bool {
+  any other in log {
+    are_rivals(other.contact, entry.contact) and comes_first(other, entry)
+  }
+}
+
+// The contacts that count. The rules below are applied to these alone.
+pub spec fn counting(log: [Entry]) -> List<Contact> {
+  log.filter(entry => not is_dupe(log, entry)).map(entry => entry.contact)
+}
+
+// Logging this entry would turn one that counts into a dupe.
+pub spec fn takes_over(log: [Entry], entry: Entry) -> Bool {
+  not is_dupe(log, entry) and any other in log { are_rivals(other.contact, entry.contact) }
 }
 
 pub spec fn contacts_in(contacts: [Contact], band: Band, zone: Int) -> Int {

@@ -82,9 +82,9 @@ pub fn Totals.add(edit self, contact: Contact) {
 
 pub fn Totals.remove(edit self, contact: Contact) {
   proved require @counted.has(contact)
-  claim is_permutation(@counted + [contact], old @counted)
+  claim @counted == less_one(old @counted, contact)
 
-  spec rest = @counted.without(@counted.find(contact) else 0)
+  spec rest = less_one(@counted, contact)
   proof scoring.scoring_ignores_order(rest + [contact], @counted)
   proof scoring.one_more_contact(rest, contact)
   @counted = proof_only(rest)
@@ -149,4 +149,31 @@ pub fn Totals.quote(self, contact: Contact) -> i128 {
   }
 
   (@points + contact.points) * multipliers - @score()
+}
+
+// Returns what it would add to the score to swap one of its contacts for another on the same band.
+pub fn Totals.quote_swap(self, leaving: Contact, contact: Contact) -> i128 {
+  proved require @counted.has(leaving), leaving.band == contact.band
+  claim result == score_of(less_one(@counted, leaving) + [contact]) - score_of(@counted)
+
+  band = contact.band
+  var multipliers = @multipliers()
+  if contact.zone != leaving.zone {
+    if @zone_tallies[Int(band)][contact.zone - 1] == 0 { multipliers += 1 }
+    if @zone_tallies[Int(band)][leaving.zone - 1] == 1 { multipliers -= 1 }
+  }
+
+  if contact.country != leaving.country {
+    if contact.country is some(gained) and @country_tally(band, gained) == 0 { multipliers += 1 }
+    if leaving.country is some(lost) and @country_tally(band, lost) == 1 { multipliers -= 1 }
+  }
+
+  (@points - leaving.points + contact.points) * multipliers - @score()
+}
+
+pub spec fn less_one(contacts: [Contact], contact: Contact) -> List<Contact> {
+  claim if contacts.has(contact) { is_permutation(result + [contact], contacts) }
+
+  at = contacts.find(contact) else return contacts
+  contacts.without(at)
 }

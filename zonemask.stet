@@ -1,6 +1,6 @@
-// Keeps the zones and countries that have been worked on each band of a radio contest, and the
-// score that they give: the points of all contacts, times the zones and countries worked on all
-// bands.
+// Keeps the stations, zones and countries that have been worked on each band of a radio contest,
+// and the score that they give: the points of the contacts that count, times their zones and
+// countries.
 
 pub module
 
@@ -12,9 +12,12 @@ import u128 { U128 }
 import ./band as bands
 import ./call_sign
 import ./scoring {
-  band_multipliers, contacts_in, is_country_worked, is_worked, multipliers_of, points_of, score_of,
+  band_multipliers, contacts_in, counting, is_dupe, is_with, takes_over, is_country_worked,
+  is_worked, multipliers_of, points_of, score_of,
 }
 import ./mask as masks
+import ./ranking { outranks }
+import ./stations { Stations }
 import ./totals { Totals }
 
 pub type Band = bands.Band
@@ -28,6 +31,8 @@ pub type Entry = scoring.Entry
 // The numbers of zones in the two usual maps.
 pub const cq_zones = 40
 pub const itu_zones = 90
+
+pub type Status = counts | dupe
 
 pub type Refusal = zone_outside_contest(Zone) | id_in_use(Int)
 
@@ -45,16 +50,22 @@ pub type Scoreboard {
   pub readonly zone_count: Zone,
   // The log, by the caller's ids. The other fields are kept in step with it.
   contacts: Map<Int, Contact>,
+  stations: Stations,
+  // The totals of the contacts that count.
   totals: Totals,
 }
   claim every _, contact in @contacts { contact.zone <= @zone_count }
-  claim is_permutation(@totals.counted, @contacts.values())
+  claim every entry: Entry {
+    @stations.has(entry)
+      == (entry.contact.call is not none and @contacts.get(entry.id) == entry.contact)
+  }
+  claim is_permutation(@totals.counted, counting(entries_in(@contacts)))
 
 // Starts an empty log, for a contest whose zones are numbered from 1 to zone_count.
 pub fn Scoreboard.new(zone_count: Zone) -> Scoreboard {
   claim result.zone_count == zone_count and result.logged().is_empty()
 
-  Scoreboard { zone_count, contacts: Map(), totals: Totals.new() }
+  Scoreboard { zone_count, contacts: Map(), stations: Stations.new(), totals: Totals.new() }
 }
 
 // Rebuilds a scoreboard from a saved log, whose entries may be in any order. It fails at the first
@@ -106,7 +117,8 @@ pub fn Scoreboard.entries(self) -> List<Entry> {
   @contacts.map((id, contact) => Entry { id, contact })
 }
 
-// Logs a contact under an id of the caller's choice, such as its serial number.
+// Logs a contact under an id of the caller's choice, such as its serial number. If it's earlier
+// than the one that counts for its station, it takes over.
 pub fn Scoreboard.add(edit self, id: Int, contact: Contact) fails Refusal {
   claim fails == (contact.zone > @zone_count or (old self).get(id) is not none)
   claim if fails refusal { refusal == reason_for(@zone_count, id, contact) }
@@ -122,12 +134,21 @@ pub fn Scoreboard.add(edit self, id: Int, contact: Contact) fails Refusal {
   @check_zone(contact.zone)
   if @contacts.has(id) { fail :id_in_use(id) }
 
+  entry = Entry { id, contact }
+  rival = @stations.first_for(contact)
   @contacts[id] = contact
+  @stations.add(entry)
+  if rival is some(other) {
+    if outranks(other, entry) { return }
+    @totals.remove(other.contact)
+  }
+
   @totals.add(contact)
 }
 
 // Takes a deleted or busted entry out of the log, and returns its contact. If the log has no such
-// entry, as when it's been removed already, this returns none and changes nothing.
+// entry, as when it's been removed already, this returns none and changes nothing. If the entry
+// counted, its station's next one takes over.
 pub fn Scoreboard.remove(edit self, id: Int) -> Contact? {
   claim result == (old self).get(id) and @get(id) is none
   claim if result is some(removed) {
@@ -147,13 +168,20 @@ pub fn Scoreboard.remove(edit self, id: Int) -> Contact? {
     @ids()[at] == if before[at] == id { before[before.size - 1] } else { before[at] }
   }
 
-  // The contact's own bit stays set unless it was the last in its zone, and no other bit changes.
+  // The contact's own bit is cleared if it was the last that counted in its zone, and a dupe that
+  // takes over sets its own. No other bit changes.
+  spec counted = (old self).status(id) == :counts
+
   claim if result is some(removed) {
     every band: Band {
       every zone: Zone {
         @has_worked(band, zone)
-          == if band == removed.band and zone == removed.zone {
-            contacts_in((old self).logged(), band, zone) > 1
+          == if not counted or band != removed.band {
+            (old self).has_worked(band, zone)
+          } else if @stations.first_for(removed)?.contact.zone == zone {
+            true
+          } else if zone == removed.zone {
+            contacts_in((old self).counted(), band, zone) > 1
           } else {
             (old self).has_worked(band, zone)
           }
@@ -162,21 +190,48 @@ pub fn Scoreboard.remove(edit self, id: Int) -> Contact? {
   }
 
   contact = try @contacts.swap_remove(id)
+  entry = Entry { id, contact }
+  @stations.remove(entry)
+  rival = @stations.first_for(contact)
+  if rival is some(other) and outranks(other, entry) { return contact }
+
   @totals.remove(contact)
+  if rival is some(next) { @totals.add(next.contact) }
   contact
 }
 
 // Returns the contact that's logged under an id.
 pub fn Scoreboard.get(self, id: Int) -> Contact? { @contacts.get(id) }
 
+// Says whether an entry counts or is a dupe, or returns none if the log has no such entry.
+pub fn Scoreboard.status(self, id: Int) -> Status? {
+  claim (result is none) == (@get(id) is none)
+  claim if @get(id) is some(contact) { (result == :dupe) == is_dupe(@log(), Entry { id, contact }) }
+
+  contact = try @get(id)
+  if @stations.first_for(contact) is some(first) and first.id != id { :dupe } else { :counts }
+}
+
+// Returns the entry that counts for a call sign on a band, or none if it hasn't been worked there.
+pub fn Scoreboard.counting_entry(self, band: Band, sign: CallSign) -> Entry? {
+  claim (result is not none) == any entry in @log() { is_with(entry.contact, band, sign) }
+  claim if result is some(entry) {
+    @get(entry.id) == entry.contact
+      and is_with(entry.contact, band, sign)
+      and not is_dupe(@log(), entry)
+  }
+
+  @stations.first(band, sign)
+}
+
 pub fn Scoreboard.has_worked(self, band: Band, zone: Zone) -> Bool {
-  claim result == is_worked(@logged(), band, zone)
+  claim result == is_worked(@counted(), band, zone)
 
   @totals.mask(band).has(zone)
 }
 
 pub fn Scoreboard.has_worked_country(self, band: Band, country: Country) -> Bool {
-  claim result == is_country_worked(@logged(), band, country)
+  claim result == is_country_worked(@counted(), band, country)
 
   @totals.country_tally(band, country) > 0
 }
@@ -184,8 +239,8 @@ pub fn Scoreboard.has_worked_country(self, band: Band, country: Country) -> Bool
 // Returns a band's worked zones, in which zone n is bit n - 1, counting from the lowest.
 pub fn Scoreboard.mask(self, band: Band) -> U128 {
   claim every k in 0..64 {
-    has_bit(result.low, k) == is_worked(@logged(), band, k + 1)
-      and has_bit(result.high, k) == is_worked(@logged(), band, k + 65)
+    has_bit(result.low, k) == is_worked(@counted(), band, k + 1)
+      and has_bit(result.high, k) == is_worked(@counted(), band, k + 65)
   }
 
   @totals.mask(band).bits
@@ -194,7 +249,7 @@ pub fn Scoreboard.mask(self, band: Band) -> U128 {
 // Lists the contest's zones that haven't been worked on a band, lowest first.
 pub fn Scoreboard.needed(self, band: Band) -> List<Zone> {
   claim every zone: Zone {
-    result.has(zone) == (zone <= @zone_count and not is_worked(@logged(), band, zone))
+    result.has(zone) == (zone <= @zone_count and not is_worked(@counted(), band, zone))
   }
 
   claim every i in 1..result.size { result[i - 1] < result[i] }
@@ -204,51 +259,73 @@ pub fn Scoreboard.needed(self, band: Band) -> List<Zone> {
 
 // Returns the number of zones and countries that have been worked on a band.
 pub fn Scoreboard.multipliers_on(self, band: Band) -> Int {
-  claim result == band_multipliers(@logged(), band)
+  claim result == band_multipliers(@counted(), band)
 
   @totals.mask(band).count() + @totals.countries_on(band)
 }
 
 // Returns the number of zones and countries that have been worked, added up over all bands.
 pub fn Scoreboard.multipliers(self) -> Int {
-  claim result == multipliers_of(@logged())
+  claim result == multipliers_of(@counted())
 
   @totals.multipliers()
 }
 
-// Returns the points of all contacts. This and the score are i128s, which no log can overflow.
+// Returns the points of the contacts that count. This and the score are i128s, which no log can
+// overflow.
 pub fn Scoreboard.points(self) -> i128 {
-  claim result == points_of(@logged())
+  claim result == points_of(@counted())
 
   @totals.points
 }
 
 pub fn Scoreboard.score(self) -> i128 {
-  claim result == score_of(@logged())
+  claim result == score_of(@counted())
 
   @totals.score()
 }
 
-// Returns exactly what logging a contact now would add to the score, without logging it.
+// Returns exactly what logging a contact now would add to the score, without logging it. That's 0
+// for a dupe, and may be less for a contact that takes over.
 pub fn Scoreboard.quote(self, contact: Contact) -> i128 fails Refusal {
   claim fails == (contact.zone > @zone_count)
   claim if fails refusal { refusal == :zone_outside_contest(contact.zone) }
+
+  // It doesn't matter which id the contact is then given.
   claim if succeeds {
-    result == score_of(@logged() + [contact]) - score_of(@logged())
+    every id: Int {
+      if @get(id) is none {
+        result == score_of(counting(@log() + [Entry { id, contact }])) - score_of(@counted())
+          and (result >= 0 or takes_over(@log(), Entry { id, contact }))
+      }
+    }
   }
 
-  claim if succeeds { result >= 0 }
   claim never allocates
 
   @check_zone(contact.zone)
-  @totals.quote(contact)
+  rival = @stations.first_for(contact) else return @totals.quote(contact)
+
+  // If only their ids could part them, the two contacts are equal, so it's 0 whichever counts.
+  if not outranks(Entry { id: rival.id, contact }, rival) { return 0 }
+  @totals.quote_swap(rival.contact, contact)
 }
 
 fn Scoreboard.check_zone(self, zone: Zone) fails Refusal {
   if zone > @zone_count { fail :zone_outside_contest(zone) }
 }
 
-// The contacts that are in the log. The claims are written in terms of this.
+spec fn entries_in(contacts: Map<Int, Contact>) -> List<Entry> {
+  contacts.entry_list().map(each => Entry { id: each.key, contact: each.value })
+}
+
+// The entries that are in the log. The claims are written in terms of this and the next three.
+pub spec fn Scoreboard.log(self) -> List<Entry> { entries_in(@contacts) }
+
+// The contacts that count.
+pub spec fn Scoreboard.counted(self) -> List<Contact> { counting(@log()) }
+
+// All of the contacts, including the dupes.
 pub spec fn Scoreboard.logged(self) -> List<Contact> { @contacts.values() }
 
 // The ids of those contacts, in the same order.

@@ -1,0 +1,124 @@
+// The numbered cases are those of the ticket "Know the station".
+import json
+import zonemask { Band, Call, CallSign, Contact, Country, Entry, Scoreboard, Zone, cq_zones }
+
+fn sign_of(text: Str) -> CallSign { CallSign.of(text) else panic("it's a call sign") }
+
+fn on(band: Band, zone: Zone, points: u32, sign: Str, time: Int, country: Country?) -> Contact {
+  Contact { band, zone, points, call: Call { sign: sign_of(sign), time }, country }
+}
+
+fn counting_id(board: Scoreboard, band: Band, sign: Str) -> Int? {
+  board.counting_entry(band, sign_of(sign))?.id
+}
+
+fn dupes_in(board: Scoreboard) -> List<Int> {
+  board.entries().map(entry => entry.id).filter(id => board.status(id) == :dupe).sorted()
+}
+
+const first_four: List<Contact> = [
+  on(:m20, 14, 3, "DL1ABC", 100, 230),
+  on(:m20, 14, 3, "F5XYZ", 200, 227),
+  on(:m40, 14, 3, "DL1ABC", 300, 230),
+  on(:m20, 33, 3, "W1AW/MM", 400, none),
+]
+
+const miscopied_dupe = on(:m20, 15, 3, "dl1abc", 500, 230)
+const late_entry = on(:m20, 14, 1, "F5XYZ", 150, 230)
+
+fn after_case_1() -> Scoreboard {
+  var board = Scoreboard.new(cq_zones)
+  for at, contact in first_four { board.add(at + 1, contact) }
+  board
+}
+
+fn after_case_2() -> Scoreboard {
+  var board = after_case_1()
+  board.add(5, miscopied_dupe)
+  board
+}
+
+test "case 1: a station counts on each band" {
+  var board = Scoreboard.new(cq_zones)
+  for at, quote in [6, 12, 27, 27] {
+    expect board.quote(first_four[at]) == quote
+    board.add(at + 1, first_four[at])
+  }
+
+  expect board.score() == 72 and board.points() == 12 and board.multipliers() == 6
+}
+
+test "case 2: a dupe is logged, and earns nothing" {
+  expect after_case_1().quote(miscopied_dupe) == 0
+  board = after_case_2()
+  expect board.status(5) == :dupe and board.status(1) == :counts and board.status(6) is none
+  expect board.get(5)?.call.map(call => "{call.sign}") == "DL1ABC"
+  expect board.counting_entry(:m20, sign_of("DL1ABC")) == Entry { id: 1, contact: first_four[0] }
+  expect board.score() == 72 and board.needed(:m20).has(15)
+  expect board.quote(on(:m20, 14, 3, "DL1ABC/P", 600, 230)) == 18
+}
+
+test "case 3: a dupe takes over when the one that counts is removed" {
+  var board = after_case_2()
+  _ = board.remove(1)
+  expect board.status(5) == :counts and board.status(1) is none
+  expect board.has_worked(:m20, 14) and board.has_worked(:m20, 15)
+  expect board.score() == 84 and board.points() == 12 and board.multipliers() == 7
+
+  _ = board.remove(5)
+  expect counting_id(board, :m20, "DL1ABC") is none
+  expect board.has_worked_country(:m40, 230) and not board.has_worked_country(:m20, 230)
+  expect board.score() == 45 and board.points() == 9 and board.multipliers() == 5
+}
+
+test "case 4: a late entry takes over, and may lower the score" {
+  var board = after_case_2()
+  expect board.quote(late_entry) == -22
+  board.add(6, late_entry)
+  expect board.status(2) == :dupe and not board.has_worked_country(:m20, 227)
+  expect board.score() == 50 and board.points() == 10 and board.multipliers() == 5
+
+  for order in every_order(json.decode<List<Entry>>(json.encode(board.entries()))) {
+    rebuilt = Scoreboard.replay(cq_zones, order)
+    expect rebuilt.score() == 50 and dupes_in(rebuilt) == [2, 5]
+  }
+
+  _ = board.remove(6)
+  expect board.score() == 72 and dupes_in(board) == [5]
+}
+
+test "case 5: a tie goes by points, zone, country and id" {
+  tied: List<Entry> = [
+    Entry { id: 1, contact: on(:m15, 4, 2, "K1A", 60, 1) },
+    Entry { id: 2, contact: on(:m15, 5, 3, "K1A", 60, 1) },
+    Entry { id: 3, contact: on(:m15, 4, 3, "K1A", 60, 291) },
+    Entry { id: 4, contact: on(:m15, 4, 3, "K1A", 60, 1) },
+    Entry { id: 5, contact: on(:m15, 4, 3, "K1A", 60, none) },
+    Entry { id: 6, contact: on(:m15, 4, 3, "K1A", 60, none) },
+  ]
+
+  for order in every_order(tied) {
+    var board = Scoreboard.replay(cq_zones, order)
+    for (id, score) in [(5, 3), (6, 3), (4, 6), (3, 6), (2, 6), (1, 4)] {
+      expect counting_id(board, :m15, "K1A") == id and board.score() == score
+      _ = board.remove(id)
+    }
+
+    expect counting_id(board, :m15, "K1A") is none and board.score() == 0
+  }
+}
+
+test "case 7: a dupe or a late entry that's refused changes nothing" {
+  var board = after_case_1()
+  outside = on(:m20, 41, 3, "DL1ABC", 500, 230)
+  expect board.quote(outside) fails :zone_outside_contest(41)
+  expect board.add(5, outside) fails :zone_outside_contest(41)
+  expect board.add(3, late_entry) fails :id_in_use(3)
+  expect counting_id(board, :m20, "F5XYZ") == 2 and board.score() == 72
+}
+
+fn every_order(log: [Entry]) -> List<List<Entry>> {
+  if log.is_empty() { return [[]] }
+  every_order(log[1..])
+    .flat_map(rest => List.filled_by(log.size, at => rest[..at] + log[..1] + rest[at..]))
+}
