@@ -63,6 +63,10 @@ pub spec fn counting(log: [Entry]) -> List<Contact> {
   log.filter(entry => not is_dupe(log, entry)).map(entry => entry.contact)
 }
 
+pub spec fn dupes_on(log: [Entry], band: Band) -> Int {
+  log.count(entry => entry.contact.band == band and is_dupe(log, entry))
+}
+
 // Logging this entry would turn one that counts into a dupe.
 pub spec fn takes_over(log: [Entry], entry: Entry) -> Bool {
   not is_dupe(log, entry) and any other in log { are_rivals(other.contact, entry.contact) }
@@ -105,6 +109,14 @@ pub spec fn multipliers_of(contacts: [Contact]) -> Int {
 }
 
 pub spec fn points_of(contacts: [Contact]) -> Int { contacts.sum(contact => contact.points) }
+
+pub spec fn contacts_on(contacts: [Contact], band: Band) -> Int {
+  contacts.count(contact => contact.band == band)
+}
+
+pub spec fn points_on(contacts: [Contact], band: Band) -> Int {
+  contacts.sum(contact => if contact.band == band { Int(contact.points) } else { 0 })
+}
 
 pub spec fn score_of(contacts: [Contact]) -> Int { points_of(contacts) * multipliers_of(contacts) }
 

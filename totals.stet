@@ -2,12 +2,15 @@
 import ./band as bands { Band, band_count }
 import ./mask { Mask, Zone, max_zones }
 import ./scoring {
-  Contact, Country, contacts_in, contacts_with, countries_worked, is_worked, multipliers_of,
-  points_of, score_of, zones_worked,
+  Contact, Country, contacts_in, contacts_on, points_on, contacts_with, countries_worked, is_worked,
+  multipliers_of, points_of, score_of, zones_worked,
 }
 
 // A Map holds fewer entries than this, so no log has more contacts.
 pub const max_contacts = 1 << 32
+
+// The totals for one band. Its zones are counted from its mask.
+pub data Line { contacts: Size = 0, points: i128 = 0, countries: Size = 0 }
 
 pub type Totals {
   // The contacts that have been added and not removed, in no particular order.
@@ -17,7 +20,7 @@ pub type Totals {
   zone_tallies: [[Size; max_zones]; band_count],
   // Likewise for countries, of which a log has too few to be worth a table.
   country_tallies: Map<(Band, Country), Size>,
-  country_counts: [Size; band_count],
+  pub readonly lines: [Line; band_count],
   pub readonly points: i128,
   multiplier_total: Int,
 }
@@ -37,8 +40,10 @@ pub type Totals {
       (@country_tallies.get((band, country)) else 0) == contacts_with(@counted, band, country)
     }
   }
+  claim every band: Band { @lines[Int(band)].contacts == contacts_on(@counted, band) }
+  claim every band: Band { @lines[Int(band)].points == points_on(@counted, band) }
   claim every band: Band {
-    @country_counts[Int(band)] == countries_worked(@counted, band)
+    @lines[Int(band)].countries == countries_worked(@counted, band)
   }
   claim @points == points_of(@counted)
   claim @multiplier_total == multipliers_of(@counted)
@@ -51,7 +56,7 @@ pub fn Totals.new() -> Totals {
     worked: [Mask.empty(); band_count],
     zone_tallies: [[0; max_zones]; band_count],
     country_tallies: Map(),
-    country_counts: [0; band_count],
+    lines: [Line {}; band_count],
     points: 0,
     multiplier_total: 0,
   }
@@ -64,6 +69,9 @@ pub fn Totals.add(edit self, contact: Contact) {
   proof scoring.one_more_contact(@counted, contact)
   @counted = proof_only(@counted + [contact])
   @points += contact.points
+  edit line = @lines[Int(contact.band)]
+  line.contacts += 1
+  line.points += contact.points
   edit tally = @zone_tallies[Int(contact.band)][contact.zone - 1]
   tally += 1
   if tally == 1 {
@@ -75,7 +83,7 @@ pub fn Totals.add(edit self, contact: Contact) {
   edit country_tally = @country_tallies.get_or_insert((contact.band, country), 0)
   country_tally += 1
   if country_tally == 1 {
-    @country_counts[Int(contact.band)] += 1
+    line.countries += 1
     @multiplier_total += 1
   }
 }
@@ -89,6 +97,9 @@ pub fn Totals.remove(edit self, contact: Contact) {
   proof scoring.one_more_contact(rest, contact)
   @counted = proof_only(rest)
   @points -= contact.points
+  edit line = @lines[Int(contact.band)]
+  line.contacts -= 1
+  line.points -= contact.points
   edit tally = @zone_tallies[Int(contact.band)][contact.zone - 1]
   tally -= 1
   if tally == 0 {
@@ -100,7 +111,7 @@ pub fn Totals.remove(edit self, contact: Contact) {
   edit country_tally = @country_tallies[(contact.band, country)]
   country_tally -= 1
   if country_tally == 0 {
-    @country_counts[Int(contact.band)] -= 1
+    line.countries -= 1
     @multiplier_total -= 1
   }
 }
@@ -116,12 +127,6 @@ pub fn Totals.country_tally(self, band: Band, country: Country) -> Size {
   claim result == contacts_with(@counted, band, country)
 
   @country_tallies.get((band, country)) else 0
-}
-
-pub fn Totals.countries_on(self, band: Band) -> Size {
-  claim result == countries_worked(@counted, band)
-
-  @country_counts[Int(band)]
 }
 
 pub fn Totals.multipliers(self) -> Int {

@@ -9,11 +9,12 @@ must not panic
 must terminate
 
 import u128 { U128 }
-import ./band as bands
+import ./band as bands { band_count }
 import ./call_sign
 import ./scoring {
-  band_multipliers, contacts_in, counting, is_dupe, is_with, takes_over, is_country_worked,
-  is_worked, multipliers_of, points_of, score_of,
+  band_multipliers, contacts_in, contacts_on, countries_worked, dupes_on, points_on, zones_worked,
+  counting, is_dupe, is_with, takes_over, is_country_worked, is_worked, multipliers_of, points_of,
+  score_of,
 }
 import ./mask as masks
 import ./ranking { outranks }
@@ -34,6 +35,9 @@ pub const itu_zones = 90
 
 pub type Status = counts | dupe
 
+// A band's line of the summary sheet. Only `dupes` includes the contacts that don't count.
+pub data Summary { contacts: Int, dupes: Int, points: i128, zones: Int, countries: Int }
+
 pub type Refusal = zone_outside_contest(Zone) | id_in_use(Int)
 
 Refusal is Shown {
@@ -53,6 +57,8 @@ pub type Scoreboard {
   stations: Stations,
   // The totals of the contacts that count.
   totals: Totals,
+  // The number of entries on each band, including dupes.
+  entry_counts: [Size; band_count],
 }
   claim every _, contact in @contacts { contact.zone <= @zone_count }
   claim every entry: Entry {
@@ -60,12 +66,21 @@ pub type Scoreboard {
       == (entry.contact.call is not none and @contacts.get(entry.id) == entry.contact)
   }
   claim is_permutation(@totals.counted, counting(entries_in(@contacts)))
+  claim every band: Band {
+    @entry_counts[Int(band)] == contacts_on(@contacts.values(), band)
+  }
 
 // Starts an empty log, for a contest whose zones are numbered from 1 to zone_count.
 pub fn Scoreboard.new(zone_count: Zone) -> Scoreboard {
   claim result.zone_count == zone_count and result.logged().is_empty()
 
-  Scoreboard { zone_count, contacts: Map(), stations: Stations.new(), totals: Totals.new() }
+  Scoreboard {
+    zone_count,
+    contacts: Map(),
+    stations: Stations.new(),
+    totals: Totals.new(),
+    entry_counts: [0; band_count],
+  }
 }
 
 // Rebuilds a scoreboard from a saved log, whose entries may be in any order. It fails at the first
@@ -137,6 +152,7 @@ pub fn Scoreboard.add(edit self, id: Int, contact: Contact) fails Refusal {
   entry = Entry { id, contact }
   rival = @stations.first_for(contact)
   @contacts[id] = contact
+  @entry_counts[Int(contact.band)] += 1
   @stations.add(entry)
   if rival is some(other) {
     if outranks(other, entry) { return }
@@ -191,6 +207,7 @@ pub fn Scoreboard.remove(edit self, id: Int) -> Contact? {
 
   contact = try @contacts.swap_remove(id)
   entry = Entry { id, contact }
+  @entry_counts[Int(contact.band)] -= 1
   @stations.remove(entry)
   rival = @stations.first_for(contact)
   if rival is some(other) and outranks(other, entry) { return contact }
@@ -261,7 +278,24 @@ pub fn Scoreboard.needed(self, band: Band) -> List<Zone> {
 pub fn Scoreboard.multipliers_on(self, band: Band) -> Int {
   claim result == band_multipliers(@counted(), band)
 
-  @totals.mask(band).count() + @totals.countries_on(band)
+  @totals.mask(band).count() + @totals.lines[Int(band)].countries
+}
+
+pub fn Scoreboard.summary(self, band: Band) -> Summary {
+  claim result.contacts == contacts_on(@counted(), band)
+  claim result.dupes == dupes_on(@log(), band)
+  claim result.points == points_on(@counted(), band)
+  claim result.zones == zones_worked(@counted(), band)
+  claim result.countries == countries_worked(@counted(), band)
+
+  line = @totals.lines[Int(band)]
+  Summary {
+    contacts: line.contacts,
+    dupes: @entry_counts[Int(band)] - line.contacts,
+    points: line.points,
+    zones: @totals.mask(band).count(),
+    countries: line.countries,
+  }
 }
 
 // Returns the number of zones and countries that have been worked, added up over all bands.

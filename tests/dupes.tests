@@ -1,6 +1,8 @@
 // The numbered cases are those of the ticket "Know the station".
 import json
-import zonemask { Band, Call, CallSign, Contact, Country, Entry, Scoreboard, Zone, cq_zones }
+import zonemask {
+  Band, Call, CallSign, Contact, Country, Entry, Scoreboard, Summary, Zone, cq_zones,
+}
 
 fn sign_of(text: Str) -> CallSign { CallSign.of(text) else panic("it's a call sign") }
 
@@ -46,6 +48,8 @@ test "case 1: a station counts on each band" {
   }
 
   expect board.score() == 72 and board.points() == 12 and board.multipliers() == 6
+  expect board.summary(:m20) == Summary { contacts: 3, dupes: 0, points: 9, zones: 2, countries: 2 }
+  expect board.summary(:m15) == Summary { contacts: 0, dupes: 0, points: 0, zones: 0, countries: 0 }
 }
 
 test "case 2: a dupe is logged, and earns nothing" {
@@ -55,6 +59,8 @@ test "case 2: a dupe is logged, and earns nothing" {
   expect board.get(5)?.call.map(call => "{call.sign}") == "DL1ABC"
   expect board.counting_entry(:m20, sign_of("DL1ABC")) == Entry { id: 1, contact: first_four[0] }
   expect board.score() == 72 and board.needed(:m20).has(15)
+  expect board.summary(:m20) == Summary { contacts: 3, dupes: 1, points: 9, zones: 2, countries: 2 }
+  expect board.summary(:m40) == Summary { contacts: 1, dupes: 0, points: 3, zones: 1, countries: 1 }
   expect board.quote(on(:m20, 14, 3, "DL1ABC/P", 600, 230)) == 18
 }
 
@@ -77,6 +83,7 @@ test "case 4: a late entry takes over, and may lower the score" {
   board.add(6, late_entry)
   expect board.status(2) == :dupe and not board.has_worked_country(:m20, 227)
   expect board.score() == 50 and board.points() == 10 and board.multipliers() == 5
+  expect board.summary(:m20) == Summary { contacts: 3, dupes: 2, points: 7, zones: 2, countries: 1 }
 
   for order in every_order(json.decode<List<Entry>>(json.encode(board.entries()))) {
     rebuilt = Scoreboard.replay(cq_zones, order)
