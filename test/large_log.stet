@@ -1,8 +1,9 @@
 // Runs a million contacts through each call, and prints and checks how long they take. A busy
 // station's contest log has some ten thousand.
-import zonemask { Band, Contact, Scoreboard, itu_zones }
+import zonemask { Band, Call, CallSign, Contact, Scoreboard, itu_zones }
 
-// Each part takes about 0.1 s at most, so only a call that searches the log should come near this.
+// Each part takes about a second at most, so only a call that searches the log should come near
+// this.
 const time_limit = 10s
 
 data Mismatch { what: Text }
@@ -28,6 +29,10 @@ fn main() {
   // The smaller log goes first, since slow code would take too long to fail on the larger.
   run_contest(200_000)
   run_contest(1_000_000)
+  for log_size in [200_000, 1_000_000] {
+    // First each dupe is of a different station, and then all are of one.
+    for duped_stations in [log_size / 10, 1] { run_with_dupes(log_size, duped_stations) }
+  }
 }
 
 fn run_contest(log_size: Size) {
@@ -62,4 +67,69 @@ fn run_contest(log_size: Size) {
   )
 
   check("the emptied log", board.points() == 0 and board.multipliers() == 0)
+}
+
+// Every tenth contact repeats a station. The times are scattered, so some of those take over.
+fn contact_with_call(id: Int, duped_stations: Int) -> Contact {
+  station = if id % 10 == 9 { id / 10 % duped_stations * 10 } else { id }
+  sign = CallSign.of("K1/{station}") else panic("it's a call sign")
+  Contact {
+    band: Band.all[station % 33],
+    zone: id / 33 % 90 + 1,
+    points: u32(id % 4),
+    call: Call { sign, time: id * 618_033 % 1_000_003 },
+    country: id / 33 % 999 + 1,
+  }
+}
+
+fn run_with_dupes(log_size: Size, duped_stations: Int) {
+  Console.print(
+    "{log_size} contacts, with dupes of {duped_stations.with_noun("station", "stations")}"
+  )
+  var board = Scoreboard.new(itu_zones), quoted: i128 = 0
+  timed(
+    "quote, add and score",
+    () => for id in 0..log_size {
+      contact = contact_with_call(id, duped_stations)
+      quoted += board.quote(contact)
+      board.add(id, contact)
+      check("the sum of the quotes so far", board.score() == quoted)
+      check("a new entry's status", board.status(id) is not none)
+      check("its band's line", board.summary(contact.band).contacts > 0)
+    },
+  )
+
+  check("the dupes", Band.all.sum(band => board.summary(band).dupes) == log_size / 10)
+
+  var rebuilt = Scoreboard.new(itu_zones)
+  timed("save and replay backward", () => {
+    rebuilt = Scoreboard.replay(itu_zones, board.entries().reversed())
+    check("the replayed score", rebuilt.score() == board.score())
+    check("the replayed lines", Band.all.all(band => rebuilt.summary(band) == board.summary(band)))
+    for id in 0..log_size {
+      check("the replayed dupes", rebuilt.status(id) == board.status(id))
+    }
+  })
+
+  timed(
+    "remove by id",
+    () => for id in 0..log_size {
+      check("a removed contact", board.remove(id) == contact_with_call(id, duped_stations))
+    },
+  )
+
+  // Here every dupe takes over before it's removed.
+  timed(
+    "remove whichever counts",
+    () => for id in 0..log_size {
+      contact = contact_with_call(id, duped_stations)
+      call = contact.call else panic("it has a call sign")
+      first = rebuilt.counting_entry(contact.band, call.sign)
+        else fail Mismatch { what: "a station" }
+      check("a removed contact", rebuilt.remove(first.id) == first.contact)
+    },
+  )
+
+  check("the emptied log", board.points() == 0 and board.multipliers() == 0)
+  check("the emptied replay", rebuilt.points() == 0 and rebuilt.multipliers() == 0)
 }
