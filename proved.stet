@@ -7,7 +7,8 @@ must be proved
 must not panic
 
 import json
-import ./scoring
+import ./dupes
+import ./scoring { is_dupe }
 import ./zonemask { Band, Contact, Country, Entry, Scoreboard, Zone, is_valid_log }
 
 // A quote is the difference between the scores before and after logging the contact, and logging it
@@ -19,7 +20,9 @@ pub fn quote_is_kept(take board: Scoreboard, id: Int, contact: Contact) -> Bool 
   before = board.score()
   quote = board.quote(contact)
   was_worked = is_station_worked(board, contact)
+  spec log = board.log()
   board.add(id, contact)
+  prove is_dupe(board.log(), Entry { id, contact }) == is_dupe(log, Entry { id, contact })
   took_over = was_worked and board.status(id) == :counts
   board.score() - before == quote and (board.score() >= before or took_over)
 }
@@ -56,6 +59,7 @@ pub fn remove_undoes_add(board: Scoreboard, id: Int, contact: Contact, band: Ban
   var changed = copy board
   changed.add(id, contact)
   removed = changed.remove(id)
+  prove is_permutation(board.log(), changed.log())
   proof same_log_same_result(board, changed, band)
   removed == contact and changed.mask(band) == board.mask(band) and changed.score() == board.score()
 }
@@ -67,7 +71,16 @@ pub fn removal_costs_its_quote(take board: Scoreboard, id: Int) -> Bool {
 
   before = board.score()
   counted = board.status(id) == :counts
+  spec log = board.log()
   removed = board.remove(id) else return board.score() == before
+  spec entry = Entry { id, contact: removed }
+  proof dupes.counting_ignores_order(board.log() + [entry], log)
+  proof scoring.scoring_ignores_order(
+    scoring.counting(board.log() + [entry]),
+    scoring.counting(log),
+  )
+  prove is_dupe(board.log() + [entry], entry) == is_dupe(board.log(), entry)
+  prove if scoring.takes_over(board.log(), entry) { counted and is_station_worked(board, removed) }
   was_taken_over = counted and is_station_worked(board, removed)
   before - board.score() == board.quote(removed) and (board.score() <= before or was_taken_over)
 }
@@ -88,6 +101,7 @@ pub fn only_a_new_zone_counts(
 
   var changed = copy board
   changed.add(id, contact)
+  proof dupes.one_more_entry(board.log(), Entry { id, contact }, none)
   proof scoring.one_more_contact(board.counted(), contact)
   is_new = not board.has_worked(contact.band, contact.zone)
   is_new_country = contact.country is some(own) and not board.has_worked_country(contact.band, own)
@@ -108,5 +122,6 @@ proof fn same_log_same_result(a: Scoreboard, b: Scoreboard, band: Band) {
   require is_permutation(a.log(), b.log())
   claim a.mask(band) == b.mask(band) and a.score() == b.score()
 
+  dupes.counting_ignores_order(a.log(), b.log())
   scoring.scoring_ignores_order(a.counted(), b.counted())
 }

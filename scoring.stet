@@ -1,8 +1,8 @@
 // A contact, and what a list of contacts scores.
 import json { Json }
-import ./band { Band }
+import ./band { Band, band_count }
 import ./call_sign { CallSign }
-import ./mask { Zone, all_zones }
+import ./mask { Zone, all_zones, max_zones }
 
 pub const max_country = 999
 
@@ -53,6 +53,7 @@ pub spec fn comes_first(a: Entry, b: Entry) -> Bool {
 }
 
 pub spec fn is_dupe(log: [Entry], entry: Entry) -> Bool {
+  opaque
   any other in log {
     are_rivals(other.contact, entry.contact) and comes_first(other, entry)
   }
@@ -60,6 +61,10 @@ pub spec fn is_dupe(log: [Entry], entry: Entry) -> Bool {
 
 // The contacts that count. The rules below are applied to these alone.
 pub spec fn counting(log: [Entry]) -> List<Contact> {
+  opaque
+
+  claim result.size <= log.size
+
   log.filter(entry => not is_dupe(log, entry)).map(entry => entry.contact)
 }
 
@@ -97,6 +102,10 @@ pub spec fn is_country_worked(contacts: [Contact], band: Band, country: Int) -> 
 spec fn all_countries() -> List<Int> { range_list(1, max_country + 1) }
 
 pub spec fn countries_worked(contacts: [Contact], band: Band) -> Int {
+  opaque
+
+  claim 0 <= result <= max_country
+
   all_countries().count(country => is_country_worked(contacts, band, country))
 }
 
@@ -105,20 +114,39 @@ pub spec fn band_multipliers(contacts: [Contact], band: Band) -> Int {
 }
 
 pub spec fn multipliers_of(contacts: [Contact]) -> Int {
+  opaque
+
+  claim 0 <= result <= band_count * (max_zones + max_country)
+
   Band.all.sum(band => band_multipliers(contacts, band))
 }
 
-pub spec fn points_of(contacts: [Contact]) -> Int { contacts.sum(contact => contact.points) }
+pub spec fn points_of(contacts: [Contact]) -> Int {
+  claim 0 <= result <= contacts.size * 0xffff_ffff
+
+  contacts.sum(contact => contact.points)
+}
 
 pub spec fn contacts_on(contacts: [Contact], band: Band) -> Int {
   contacts.count(contact => contact.band == band)
 }
 
 pub spec fn points_on(contacts: [Contact], band: Band) -> Int {
+  claim 0 <= result <= contacts.size * 0xffff_ffff
+
   contacts.sum(contact => if contact.band == band { Int(contact.points) } else { 0 })
 }
 
 pub spec fn score_of(contacts: [Contact]) -> Int { points_of(contacts) * multipliers_of(contacts) }
+
+pub spec fn less_one(contacts: [Contact], contact: Contact) -> List<Contact> {
+  opaque
+
+  claim if contacts.has(contact) { is_permutation(result + [contact], contacts) }
+
+  at = contacts.find(contact) else return contacts
+  contacts.without(at)
+}
 
 pub spec fn has_new_zone(contacts: [Contact], contact: Contact) -> Bool {
   not is_worked(contacts, contact.band, contact.zone)
@@ -133,6 +161,13 @@ pub proof fn one_more_contact(contacts: [Contact], contact: Contact) {
   spec gain = Int(has_new_zone(contacts, contact)) + Int(has_new_country(contacts, contact))
 
   claim multipliers_of(contacts + [contact]) == multipliers_of(contacts) + gain
+  claim every band: Band {
+    countries_worked(contacts + [contact], band)
+      == countries_worked(contacts, band)
+        + Int(band == contact.band and has_new_country(contacts, contact))
+  } by {
+    one_more_on_band(contacts, contact, band)
+  }
 
   prove every band: Band {
     band_multipliers(contacts + [contact], band)
@@ -149,7 +184,7 @@ pub proof fn one_more_contact(contacts: [Contact], contact: Contact) {
   )
 }
 
-pub proof fn one_more_on_band(contacts: [Contact], contact: Contact, band: Band) {
+proof fn one_more_on_band(contacts: [Contact], contact: Contact, band: Band) {
   claim zones_worked(contacts + [contact], band)
     == zones_worked(contacts, band) + Int(band == contact.band and has_new_zone(contacts, contact))
 
@@ -175,15 +210,36 @@ pub proof fn one_more_on_band(contacts: [Contact], contact: Contact, band: Band)
 pub proof fn scoring_ignores_order(a: [Contact], b: [Contact]) {
   require is_permutation(a, b)
   claim every band: Band {
-    every zone: Int { is_worked(a, band, zone) == is_worked(b, band, zone) }
+    every zone: Int { contacts_in(a, band, zone) == contacts_in(b, band, zone) }
   }
 
+  claim every band: Band {
+    every country: Int {
+      contacts_with(a, band, country) == contacts_with(b, band, country)
+    }
+  }
+
+  claim every band: Band { zones_worked(a, band) == zones_worked(b, band) }
+  claim every band: Band { countries_worked(a, band) == countries_worked(b, band) }
+  claim every band: Band {
+    contacts_on(a, band) == contacts_on(b, band) and points_on(a, band) == points_on(b, band)
+  }
+
+  claim points_of(a) == points_of(b) and multipliers_of(a) == multipliers_of(b)
   claim score_of(a) == score_of(b)
 
   prove every band: Band {
     every zone: Int { contacts_in(a, band, zone) == contacts_in(b, band, zone) }
   }
 
+  prove every band: Band {
+    every country: Int {
+      contacts_with(a, band, country) == contacts_with(b, band, country)
+    }
+  }
+
   prove every band: Band { zones_worked(a, band) == zones_worked(b, band) }
-  prove multipliers_of(a) == multipliers_of(b)
+  prove every band: Band { countries_worked(a, band) == countries_worked(b, band) }
+
+  sum_same(Band.all, band => band_multipliers(a, band), band => band_multipliers(b, band))
 }

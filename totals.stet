@@ -2,8 +2,8 @@
 import ./band as bands { Band, band_count }
 import ./mask { Mask, Zone, max_zones }
 import ./scoring {
-  Contact, Country, contacts_in, contacts_on, points_on, contacts_with, countries_worked, is_worked,
-  multipliers_of, points_of, score_of, zones_worked,
+  Contact, Country, contacts_in, contacts_on, points_on, contacts_with, countries_worked,
+  has_new_country, is_worked, less_one, multipliers_of, points_of, score_of, zones_worked,
 }
 
 // A Map holds fewer entries than this, so no log has more contacts.
@@ -67,6 +67,10 @@ pub fn Totals.add(edit self, contact: Contact) {
   claim @counted == old @counted + [contact]
 
   proof scoring.one_more_contact(@counted, contact)
+  prove if contact.country is some(country) {
+    has_new_country(@counted, contact) == (@country_tally(contact.band, country) == 0)
+  }
+
   @counted = proof_only(@counted + [contact])
   @points += contact.points
   edit line = @lines[Int(contact.band)]
@@ -95,6 +99,12 @@ pub fn Totals.remove(edit self, contact: Contact) {
   spec rest = less_one(@counted, contact)
   proof scoring.scoring_ignores_order(rest + [contact], @counted)
   proof scoring.one_more_contact(rest, contact)
+  prove if contact.country is some(country) {
+    @country_tally(contact.band, country) == contacts_with(rest, contact.band, country) + 1
+      and @country_tallies.has((contact.band, country))
+      and has_new_country(rest, contact) == (@country_tally(contact.band, country) == 1)
+  }
+
   @counted = proof_only(rest)
   @points -= contact.points
   edit line = @lines[Int(contact.band)]
@@ -161,6 +171,20 @@ pub fn Totals.quote_swap(self, leaving: Contact, contact: Contact) -> i128 {
   proved require @counted.has(leaving), leaving.band == contact.band
   claim result == score_of(less_one(@counted, leaving) + [contact]) - score_of(@counted)
 
+  spec rest = less_one(@counted, leaving)
+  proof scoring.scoring_ignores_order(rest + [leaving], @counted)
+  proof scoring.one_more_contact(rest, leaving)
+  proof scoring.one_more_contact(rest, contact)
+  prove every zone: Zone {
+    @zone_tallies[Int(contact.band)][zone - 1]
+      == contacts_in(rest, contact.band, zone) + Int(zone == leaving.zone)
+  }
+
+  prove every country: Country {
+    @country_tally(contact.band, country)
+      == contacts_with(rest, contact.band, country) + Int(country == leaving.country)
+  }
+
   band = contact.band
   var multipliers = @multipliers()
   if contact.zone != leaving.zone {
@@ -173,12 +197,7 @@ pub fn Totals.quote_swap(self, leaving: Contact, contact: Contact) -> i128 {
     if leaving.country is some(lost) and @country_tally(band, lost) == 1 { multipliers -= 1 }
   }
 
+  prove multipliers == multipliers_of(rest + [contact])
+  prove @points - leaving.points + contact.points == points_of(rest + [contact])
   (@points - leaving.points + contact.points) * multipliers - @score()
-}
-
-pub spec fn less_one(contacts: [Contact], contact: Contact) -> List<Contact> {
-  claim if contacts.has(contact) { is_permutation(result + [contact], contacts) }
-
-  at = contacts.find(contact) else return contacts
-  contacts.without(at)
 }

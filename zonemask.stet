@@ -11,10 +11,11 @@ must terminate
 import u128 { U128 }
 import ./band as bands { band_count }
 import ./call_sign
+import ./dupes { has_distinct_ids, is_first_rival }
 import ./scoring {
   band_multipliers, contacts_in, contacts_on, countries_worked, dupes_on, points_on, zones_worked,
-  counting, is_dupe, is_with, takes_over, is_country_worked, is_worked, multipliers_of, points_of,
-  score_of,
+  comes_first, counting, is_dupe, is_with, takes_over, is_country_worked, is_worked, less_one,
+  multipliers_of, points_of, score_of,
 }
 import ./mask as masks
 import ./ranking { outranks }
@@ -61,10 +62,7 @@ pub type Scoreboard {
   entry_counts: [Size; band_count],
 }
   claim every _, contact in @contacts { contact.zone <= @zone_count }
-  claim every entry: Entry {
-    @stations.has(entry)
-      == (entry.contact.call is not none and @contacts.get(entry.id) == entry.contact)
-  }
+  claim is_index_of(@stations, @contacts)
   claim is_permutation(@totals.counted, counting(entries_in(@contacts)))
   claim every band: Band {
     @entry_counts[Int(band)] == contacts_on(@contacts.values(), band)
@@ -104,6 +102,7 @@ pub fn Scoreboard.replay(zone_count: Zone, entries: [Entry]) -> Scoreboard fails
   }
 
   claim if succeeds { result.ids() == entries.map(entry => entry.id) }
+  claim if succeeds { result.log() == entries }
 
   var board = Scoreboard.new(zone_count)
   board.contacts.reserve(entries.size)
@@ -111,6 +110,7 @@ pub fn Scoreboard.replay(zone_count: Zone, entries: [Entry]) -> Scoreboard fails
     invariant board.zone_count == zone_count and is_valid_log(zone_count, entries[..at])
     invariant board.logged() == entries[..at].map(done => done.contact)
     invariant board.ids() == entries[..at].map(done => done.id)
+    invariant board.log() == entries[..at]
     invariant every id: Int {
       board.get(id) is none or any done in entries[..at] { done.id == id }
     }
@@ -124,6 +124,7 @@ pub fn Scoreboard.replay(zone_count: Zone, entries: [Entry]) -> Scoreboard fails
 // Returns the log, for saving and replaying. It's in the order that it was made, except that a
 // removal moves the last entry into the gap.
 pub fn Scoreboard.entries(self) -> List<Entry> {
+  claim result == @log()
   claim is_valid_log(@zone_count, result)
   claim result.map(entry => entry.id) == @ids()
   claim result.map(entry => entry.contact) == @logged()
@@ -143,6 +144,7 @@ pub fn Scoreboard.add(edit self, id: Int, contact: Contact) fails Refusal {
   }
 
   claim if succeeds { @ids() == (old self).ids() + [id] }
+  claim if succeeds { @log() == (old self).log() + [Entry { id, contact }] }
   claim every other: Int { other == id or @get(other) == (old self).get(other) }
   claim @zone_count == old @zone_count
 
@@ -151,7 +153,12 @@ pub fn Scoreboard.add(edit self, id: Int, contact: Contact) fails Refusal {
 
   entry = Entry { id, contact }
   rival = @stations.first_for(contact)
+  spec log = @log()
+  proof first_is_found(@stations, @contacts, contact)
+  proof log_matches_map(@contacts)
+  proof dupes.one_more_entry(log, entry, rival)
   @contacts[id] = contact
+  prove entries_in(@contacts) == log + [entry]
   @entry_counts[Int(contact.band)] += 1
   @stations.add(entry)
   if rival is some(other) {
@@ -173,6 +180,10 @@ pub fn Scoreboard.remove(edit self, id: Int) -> Contact? {
     identical(self, old self)
   }
 
+  claim if result is some(contact) {
+    is_permutation(@log() + [Entry { id, contact }], (old self).log())
+  }
+
   claim every other: Int { other == id or @get(other) == (old self).get(other) }
   claim @zone_count == old @zone_count
 
@@ -186,30 +197,44 @@ pub fn Scoreboard.remove(edit self, id: Int) -> Contact? {
 
   // The contact's own bit is cleared if it was the last that counted in its zone, and a dupe that
   // takes over sets its own. No other bit changes.
-  spec counted = (old self).status(id) == :counts
-
   claim if result is some(removed) {
     every band: Band {
       every zone: Zone {
-        @has_worked(band, zone)
-          == if not counted or band != removed.band {
-            (old self).has_worked(band, zone)
-          } else if @stations.first_for(removed)?.contact.zone == zone {
+        is_worked(@counted(), band, zone)
+          == if is_dupe((old self).log(), Entry { id, contact: removed }) or band != removed.band {
+            is_worked((old self).counted(), band, zone)
+          } else if @rival_of(removed) is some(next) and next.contact.zone == zone {
             true
           } else if zone == removed.zone {
             contacts_in((old self).counted(), band, zone) > 1
           } else {
-            (old self).has_worked(band, zone)
+            is_worked((old self).counted(), band, zone)
           }
       }
     }
   }
 
   contact = try @contacts.swap_remove(id)
+  prove is_permutation(@contacts.values() + [contact], (old self).logged())
+  prove every at in 0..@contacts.size {
+    @contacts.keys()[at] == if before[at] == id { before[before.size - 1] } else { before[at] }
+  }
+
   entry = Entry { id, contact }
   @entry_counts[Int(contact.band)] -= 1
   @stations.remove(entry)
   rival = @stations.first_for(contact)
+  spec log = entries_in(@contacts)
+  prove is_permutation(log + [entry], (old self).log())
+  prove is_index_of(@stations, @contacts)
+  prove is_first_rival(log, contact, rival) by { first_is_found(@stations, @contacts, contact) }
+  prove has_distinct_ids(log) and every other in log { other.id != id } by {
+    log_matches_map(@contacts)
+  }
+
+  proof dupes.counted_after_removal(@totals.counted, (old self).log(), entry, log, rival)
+  proof dupes.one_less_entry((old self).log(), entry, log, rival)
+  proof dupes.rival_is_worked(log, contact, rival)
   if rival is some(other) and outranks(other, entry) { return contact }
 
   @totals.remove(contact)
@@ -226,6 +251,8 @@ pub fn Scoreboard.status(self, id: Int) -> Status? {
   claim if @get(id) is some(contact) { (result == :dupe) == is_dupe(@log(), Entry { id, contact }) }
 
   contact = try @get(id)
+  proof first_is_found(@stations, @contacts, contact)
+  proof log_matches_map(@contacts)
   if @stations.first_for(contact) is some(first) and first.id != id { :dupe } else { :counts }
 }
 
@@ -238,18 +265,21 @@ pub fn Scoreboard.counting_entry(self, band: Band, sign: CallSign) -> Entry? {
       and not is_dupe(@log(), entry)
   }
 
+  proof log_matches_map(@contacts)
   @stations.first(band, sign)
 }
 
 pub fn Scoreboard.has_worked(self, band: Band, zone: Zone) -> Bool {
   claim result == is_worked(@counted(), band, zone)
 
+  proof scoring.scoring_ignores_order(@totals.counted, @counted())
   @totals.mask(band).has(zone)
 }
 
 pub fn Scoreboard.has_worked_country(self, band: Band, country: Country) -> Bool {
   claim result == is_country_worked(@counted(), band, country)
 
+  proof scoring.scoring_ignores_order(@totals.counted, @counted())
   @totals.country_tally(band, country) > 0
 }
 
@@ -260,6 +290,7 @@ pub fn Scoreboard.mask(self, band: Band) -> U128 {
       and has_bit(result.high, k) == is_worked(@counted(), band, k + 65)
   }
 
+  proof scoring.scoring_ignores_order(@totals.counted, @counted())
   @totals.mask(band).bits
 }
 
@@ -271,6 +302,7 @@ pub fn Scoreboard.needed(self, band: Band) -> List<Zone> {
 
   claim every i in 1..result.size { result[i - 1] < result[i] }
 
+  proof scoring.scoring_ignores_order(@totals.counted, @counted())
   @totals.mask(band).missing_up_to(@zone_count)
 }
 
@@ -278,6 +310,7 @@ pub fn Scoreboard.needed(self, band: Band) -> List<Zone> {
 pub fn Scoreboard.multipliers_on(self, band: Band) -> Int {
   claim result == band_multipliers(@counted(), band)
 
+  proof scoring.scoring_ignores_order(@totals.counted, @counted())
   @totals.mask(band).count() + @totals.lines[Int(band)].countries
 }
 
@@ -288,6 +321,9 @@ pub fn Scoreboard.summary(self, band: Band) -> Summary {
   claim result.zones == zones_worked(@counted(), band)
   claim result.countries == countries_worked(@counted(), band)
 
+  proof scoring.scoring_ignores_order(@totals.counted, @counted())
+  proof dupes.entries_add_up(@log(), band)
+  prove @log().map(entry => entry.contact) == @logged()
   line = @totals.lines[Int(band)]
   Summary {
     contacts: line.contacts,
@@ -302,6 +338,7 @@ pub fn Scoreboard.summary(self, band: Band) -> Summary {
 pub fn Scoreboard.multipliers(self) -> Int {
   claim result == multipliers_of(@counted())
 
+  proof scoring.scoring_ignores_order(@totals.counted, @counted())
   @totals.multipliers()
 }
 
@@ -310,12 +347,14 @@ pub fn Scoreboard.multipliers(self) -> Int {
 pub fn Scoreboard.points(self) -> i128 {
   claim result == points_of(@counted())
 
+  proof scoring.scoring_ignores_order(@totals.counted, @counted())
   @totals.points
 }
 
 pub fn Scoreboard.score(self) -> i128 {
   claim result == score_of(@counted())
 
+  proof scoring.scoring_ignores_order(@totals.counted, @counted())
   @totals.score()
 }
 
@@ -338,6 +377,16 @@ pub fn Scoreboard.quote(self, contact: Contact) -> i128 fails Refusal {
   claim never allocates
 
   @check_zone(contact.zone)
+  proof first_is_found(@stations, @contacts, contact)
+  proof log_matches_map(@contacts)
+  prove every id: Int {
+    if @get(id) is none {
+      quote_is_right(@totals.counted, @log(), Entry { id, contact }, @stations.first_for(contact))
+    }
+  } by {
+    quote_by_case(@totals.counted, @log(), Entry { id, contact }, @stations.first_for(contact))
+  }
+
   rival = @stations.first_for(contact) else return @totals.quote(contact)
 
   // If only their ids could part them, the two contacts are equal, so it's 0 whichever counts.
@@ -365,6 +414,9 @@ pub spec fn Scoreboard.logged(self) -> List<Contact> { @contacts.values() }
 // The ids of those contacts, in the same order.
 pub spec fn Scoreboard.ids(self) -> List<Int> { @contacts.keys() }
 
+// The entry that counts for a contact's station on its band.
+pub spec fn Scoreboard.rival_of(self, contact: Contact) -> Entry? { @stations.first_for(contact) }
+
 // Every zone is one of the contest's, and no two entries have the same id.
 pub spec fn is_valid_log(zone_count: Zone, entries: [Entry]) -> Bool {
   (every entry in entries { entry.contact.zone <= zone_count }) and every i in 0..entries.size {
@@ -375,4 +427,60 @@ pub spec fn is_valid_log(zone_count: Zone, entries: [Entry]) -> Bool {
 // The reason that a refused entry is given. If both apply, it's the zone.
 pub spec fn reason_for(zone_count: Zone, id: Int, contact: Contact) -> Refusal {
   if contact.zone > zone_count { :zone_outside_contest(contact.zone) } else { :id_in_use(id) }
+}
+
+// The stations have just the log's entries that have call signs.
+spec fn is_index_of(stations: Stations, contacts: Map<Int, Contact>) -> Bool {
+  every entry: Entry {
+    stations.has(entry)
+      == (entry.contact.call is not none and contacts.get(entry.id) == entry.contact)
+  }
+}
+
+proof fn log_matches_map(contacts: Map<Int, Contact>) {
+  claim has_distinct_ids(entries_in(contacts))
+  claim every entry in entries_in(contacts) { contacts.get(entry.id) == entry.contact }
+  claim every id, contact in contacts { entries_in(contacts).has(Entry { id, contact }) }
+}
+
+proof fn first_is_found(stations: Stations, contacts: Map<Int, Contact>, contact: Contact) {
+  require is_index_of(stations, contacts)
+  claim is_first_rival(entries_in(contacts), contact, stations.first_for(contact))
+
+  log_matches_map(contacts)
+}
+
+spec fn quote_is_right(counted: [Contact], log: [Entry], entry: Entry, rival: Entry?) -> Bool {
+  before = score_of(counting(log))
+  after = score_of(counting(log + [entry]))
+  score_of(counted) == before
+    and if rival is some(first) {
+      if comes_first(first, entry) {
+        after == before
+      } else {
+        takes_over(log, entry)
+          and after == score_of(less_one(counted, first.contact) + [entry.contact])
+          and (first.contact != entry.contact or after == before)
+      }
+    } else {
+      after == score_of(counted + [entry.contact])
+    }
+}
+
+proof fn quote_by_case(counted: [Contact], log: [Entry], entry: Entry, rival: Entry?) {
+  require has_distinct_ids(log), every other in log { other.id != entry.id }
+  require is_first_rival(log, entry.contact, rival), is_permutation(counted, counting(log))
+  claim quote_is_right(counted, log, entry, rival)
+
+  dupes.one_more_entry(log, entry, rival)
+  scoring.scoring_ignores_order(counted, counting(log))
+  if rival is some(first) {
+    if not comes_first(first, entry) {
+      rest = less_one(counted, first.contact)
+      scoring.scoring_ignores_order(rest + [first.contact], counted)
+      scoring.scoring_ignores_order(rest + [entry.contact], counting(log + [entry]))
+    }
+  } else {
+    scoring.scoring_ignores_order(counted + [entry.contact], counting(log + [entry]))
+  }
 }
