@@ -51,6 +51,18 @@ pub proof fn one_more_entry(log: [Entry], entry: Entry, rival: Entry?) {
   }
 }
 
+// A new dupe leaves every other entry as it was.
+pub proof fn one_more_dupe(log: [Entry], entry: Entry, band: Band) {
+  require is_dupe(log, entry)
+  claim counting(log + [entry]) == counting(log)
+  claim dupes_on(log + [entry], band) == dupes_on(log, band) + Int(band == entry.contact.band)
+
+  prove every other in log { is_dupe(log + [entry], other) == is_dupe(log, other) }
+  prove is_dupe(log + [entry], entry)
+
+  filter_same(log, other => not is_dupe(log + [entry], other), other => not is_dupe(log, other))
+}
+
 // What removing an entry does to `counted`, which has the contacts that counted in any order.
 pub proof fn counted_after_removal(
   counted: [Contact],

@@ -9,7 +9,7 @@ must not panic
 import json
 import ./dupes
 import ./scoring { is_dupe }
-import ./zonemask { Band, Contact, Country, Entry, Scoreboard, Zone, is_valid_log }
+import ./zonemask { Band, Contact, Country, Entry, Scoreboard, Summary, Zone, is_valid_log }
 
 // A quote is the difference between the scores before and after logging the contact, and logging it
 // never lowers the score unless it takes over.
@@ -51,7 +51,7 @@ pub proof fn saved_log_reads_back(log: List<Entry>) {
   claim json.try_decode<List<Entry>>(json.encode(log)) == log
 }
 
-// Removing a contact that has just been logged puts the masks and the score back.
+// Removing a contact that has just been logged puts the entries, the masks and the score back.
 pub fn remove_undoes_add(board: Scoreboard, id: Int, contact: Contact, band: Band) -> Bool {
   require contact.zone <= board.zone_count, board.get(id) is none
   claim succeeds and result
@@ -59,9 +59,13 @@ pub fn remove_undoes_add(board: Scoreboard, id: Int, contact: Contact, band: Ban
   var changed = copy board
   changed.add(id, contact)
   removed = changed.remove(id)
-  prove is_permutation(board.log(), changed.log())
+  prove changed.ids() == board.ids()
+  prove changed.entries() == board.entries()
   proof same_log_same_result(board, changed, band)
-  removed == contact and changed.mask(band) == board.mask(band) and changed.score() == board.score()
+  removed == contact
+    and changed.entries() == board.entries()
+    and changed.mask(band) == board.mask(band)
+    and changed.score() == board.score()
 }
 
 // Removing any entry, however long ago it was logged, costs just what working that station again
@@ -85,8 +89,62 @@ pub fn removal_costs_its_quote(take board: Scoreboard, id: Int) -> Bool {
   before - board.score() == board.quote(removed) and (board.score() <= before or was_taken_over)
 }
 
-// No zone or country is counted twice, and none is credited to the wrong band. This is said in
-// terms of the calls alone, so that it doesn't share a mistake in scoring.stet.
+// Two scoreboards with the same entries have the same dupes, masks, lines and score, whatever was
+// logged or removed on the way to each.
+pub fn history_is_ignored(a: Scoreboard, b: Scoreboard, id: Int, band: Band) -> Bool {
+  proved require is_permutation(a.entries(), b.entries())
+  claim result
+
+  proof same_log_same_result(a, b, band)
+  proof same_log_same_dupes(a, b, id, band)
+  a.status(id) == b.status(id)
+    and a.mask(band) == b.mask(band)
+    and a.summary(band) == b.summary(band)
+    and a.score() == b.score()
+}
+
+// This and the next two rules are said in terms of the calls alone, so that they don't share a
+// mistake in scoring.stet. Of any entry and the one that counts for its station, that one is no
+// later, and the other is a dupe. An entry with no call sign counts.
+pub fn a_station_counts_once(board: Scoreboard, id: Int) -> Bool {
+  claim result
+
+  contact = board.get(id) else return board.status(id) is none
+  call = contact.call else return board.status(id) == :counts
+  first = board.counting_entry(contact.band, call.sign) else return false
+  first_call = first.contact.call else return false
+  first_call.time <= call.time
+    and board.status(first.id) == :counts
+    and board.status(id) == if id == first.id { :counts } else { :dupe }
+}
+
+// A dupe is quoted 0, and changes nothing but the number of dupes on its band, whatever was copied.
+pub fn a_dupe_earns_nothing(
+  board: Scoreboard,
+  id: Int,
+  contact: Contact,
+  band: Band,
+  country: Country,
+) -> Bool {
+  require contact.zone <= board.zone_count, board.get(id) is none
+  claim succeeds and result
+
+  var changed = copy board
+  changed.add(id, contact)
+  if changed.status(id) != :dupe { return true }
+
+  spec entry = Entry { id, contact }
+  prove is_dupe(board.log(), entry)
+  proof dupes.one_more_dupe(board.log(), entry, band)
+  line = board.summary(band)
+  board.quote(contact) == 0
+    and changed.score() == board.score()
+    and changed.mask(band) == board.mask(band)
+    and changed.has_worked_country(band, country) == board.has_worked_country(band, country)
+    and changed.summary(band) == Summary { ..line, dupes: line.dupes + Int(band == contact.band) }
+}
+
+// No zone or country is counted twice, and none is credited to the wrong band.
 pub fn only_a_new_zone_counts(
   board: Scoreboard,
   id: Int,
@@ -124,4 +182,22 @@ proof fn same_log_same_result(a: Scoreboard, b: Scoreboard, band: Band) {
 
   dupes.counting_ignores_order(a.log(), b.log())
   scoring.scoring_ignores_order(a.counted(), b.counted())
+}
+
+proof fn same_log_same_dupes(a: Scoreboard, b: Scoreboard, id: Int, band: Band) {
+  require is_permutation(a.log(), b.log())
+  claim a.status(id) == b.status(id) and a.summary(band) == b.summary(band)
+
+  dupes.counting_ignores_order(a.log(), b.log())
+  scoring.scoring_ignores_order(a.counted(), b.counted())
+  prove if a.get(id) is some(contact) {
+    a.log().has(Entry { id, contact }) and b.log().has(Entry { id, contact })
+  }
+
+  prove if b.get(id) is some(contact) {
+    b.log().has(Entry { id, contact }) and a.log().has(Entry { id, contact })
+  }
+
+  prove a.get(id) == b.get(id)
+  prove scoring.dupes_on(a.log(), band) == scoring.dupes_on(b.log(), band)
 }

@@ -1,3 +1,5 @@
+import ./zonemask { Call, CallSign }
+
 // These rules are proved for every call that meets their requirements. This shows that such calls
 // exist, and that they return.
 test "each rule holds of a real log" {
@@ -16,4 +18,35 @@ test "each rule holds of a real log" {
   expect remove_undoes_add(board, 4, contact, band)
   expect only_a_new_zone_counts(board, 4, contact, :m40, 14, 230)
   for id in 1..=4 { expect removal_costs_its_quote(board, id) }
+}
+
+test "each rule holds of a log with dupes" {
+  sign = CallSign.of("K1A") else panic("it's a call sign")
+  log: List<Entry> = [
+    Entry {
+      id: 1,
+      contact: Contact { band: :m20, zone: 14, points: 1, call: Call { sign, time: 20 } },
+    },
+    Entry {
+      id: 2,
+      contact: Contact {
+        band: :m20,
+        zone: 15,
+        points: 3,
+        call: Call { sign, time: 40 },
+        country: 1,
+      },
+    },
+    Entry { id: 3, contact: Contact { band: :m20, zone: 14, points: 3 } },
+  ]
+
+  board = Scoreboard.replay(90, log)
+  contact = Contact { band: :m20, zone: 14, points: 0, call: Call { sign, time: each(10, 30) } }
+  expect quote_is_kept(board, 4, contact)
+  expect remove_undoes_add(board, 4, contact, :m20)
+  expect a_dupe_earns_nothing(board, 4, contact, :m20, 1)
+  for id in 1..=4 {
+    expect removal_costs_its_quote(board, id) and a_station_counts_once(board, id)
+    expect history_is_ignored(board, Scoreboard.replay(90, log.reversed()), id, :m20)
+  }
 }
