@@ -25,12 +25,6 @@ pub fn CallSign.of(text: Str) -> CallSign? {
   if not 3 <= text.size <= max_size { return none }
   var letters: [Ascii; max_size] = [0; max_size]
   for at, c in text.bytes {
-    invariant every i in 0..max_size {
-      letters[i] == if i < at { text[i].upper_ascii() } else { 0 }
-    }
-
-    invariant every i in 0..at { text[i] is 'A'..='Z' | 'a'..='z' | '0'..='9' | '/' }
-
     if not (c.is_letter() or c.is_digit() or c == '/') { return none }
     letters[at] = c.upper_ascii()
   }
@@ -45,11 +39,7 @@ pub CallSign is Shown, FromText {
     claim result.size == @size and every i in 0..@size { result[i] == @letters[i] }
 
     var text = ""
-    for at in 0..@size {
-      invariant text.size == at and every i in 0..at { text[i] == @letters[i] }
-
-      text.push(@letters[at])
-    }
+    for at in 0..@size { text.push(@letters[at]) }
 
     text
   }

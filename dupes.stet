@@ -42,25 +42,19 @@ pub proof fn one_more_entry(log: [Entry], entry: Entry, rival: Entry?) {
   }
 
   dupes_after(log, entry, rival)
+  prove if rival is some(first) { log.filter(other => not is_dupe(log, other)).has(first) }
   filter_join(log, [entry], other => not is_dupe(log + [entry], other))
   if rival is some(first) and not is_dupe(log, entry) {
+    // The new entry goes on the end, and its rival drops out of the middle.
+    kept = log.filter(other => not is_dupe(log + [entry], other)).map(other => other.contact)
+    prove after == kept + [entry.contact]
     at = log.find(first) else 0
     drop_one(log, at, other => not is_dupe(log + [entry], other), other => not is_dupe(log, other))
+    prove is_permutation(kept + [first.contact], counting(log))
+    add_before_last(kept, first.contact, entry.contact, counting(log))
   } else {
     filter_same(log, other => not is_dupe(log + [entry], other), other => not is_dupe(log, other))
   }
-}
-
-// A new dupe leaves every other entry as it was.
-pub proof fn one_more_dupe(log: [Entry], entry: Entry, band: Band) {
-  require is_dupe(log, entry)
-  claim counting(log + [entry]) == counting(log)
-  claim dupes_on(log + [entry], band) == dupes_on(log, band) + Int(band == entry.contact.band)
-
-  prove every other in log { is_dupe(log + [entry], other) == is_dupe(log, other) }
-  prove is_dupe(log + [entry], entry)
-
-  filter_same(log, other => not is_dupe(log + [entry], other), other => not is_dupe(log, other))
 }
 
 // What removing an entry does to `counted`, which has the contacts that counted in any order.
@@ -90,10 +84,7 @@ pub proof fn counted_after_removal(
   }
 
   one_more_entry(log, entry, rival)
-  dupes_after(log, entry, rival)
   counting_ignores_order(log + [entry], before)
-  prove is_permutation(counted, counting(log + [entry]))
-  prove is_dupe(before, entry) or counting(log + [entry]).has(entry.contact)
 }
 
 // Removing an entry that counts takes one contact from its zone, and gives one to its successor's.
@@ -125,7 +116,7 @@ pub proof fn one_less_entry(before: [Entry], entry: Entry, log: [Entry], rival: 
   }
 }
 
-pub proof fn dupes_after(log: [Entry], entry: Entry, rival: Entry?) {
+proof fn dupes_after(log: [Entry], entry: Entry, rival: Entry?) {
   require has_distinct_ids(log), every other in log { other.id != entry.id }
   require is_first_rival(log, entry.contact, rival)
   claim is_dupe(log, entry) == (rival is some(first) and comes_first(first, entry))
@@ -149,13 +140,16 @@ proof fn drop_one(log: [Entry], at: Int, now: fn(Entry) -> Bool, before: fn(Entr
   prove log == front + [log[at]] + back
   filter_same(front, now, before)
   filter_same(back, now, before)
-  prove log.filter(now) == front.filter(now) + back.filter(now)
-  prove log.filter(before) == front.filter(now) + [log[at]] + back.filter(now)
   left = front.filter(now).map(entry => entry.contact)
   right = back.filter(now).map(entry => entry.contact)
   prove log.filter(now).map(entry => entry.contact) == left + right
   prove log.filter(before).map(entry => entry.contact) == left + [log[at].contact] + right
   move_to_end(left, log[at].contact, right)
+}
+
+proof fn add_before_last(kept: [Contact], last: Contact, added: Contact, all: [Contact]) {
+  require is_permutation(kept + [last], all)
+  claim is_permutation(kept + [added] + [last], all + [added])
 }
 
 proof fn move_to_end(left: [Contact], contact: Contact, right: [Contact]) {
@@ -166,8 +160,6 @@ pub proof fn counting_ignores_order(a: [Entry], b: [Entry]) {
   require is_permutation(a, b)
   claim every entry: Entry { is_dupe(a, entry) == is_dupe(b, entry) }
   claim is_permutation(counting(a), counting(b))
-
-  prove every entry: Entry { is_dupe(a, entry) == is_dupe(b, entry) }
 
   filter_same(b, entry => not is_dupe(a, entry), entry => not is_dupe(b, entry))
   permutation_filter(a, b, entry => not is_dupe(a, entry))
@@ -197,12 +189,4 @@ proof fn part_adds_up(log: [Entry], some_of: [Entry], band: Band) {
 pub proof fn rival_is_worked(log: [Entry], contact: Contact, rival: Entry?) {
   require is_first_rival(log, contact, rival)
   claim if rival is some(next) { is_worked(counting(log), contact.band, next.contact.zone) }
-
-  if rival is some(next) {
-    prove counting(log).has(next.contact)
-    count_range(
-      counting(log),
-      other => other.band == contact.band and other.zone == next.contact.zone,
-    )
-  }
 }

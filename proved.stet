@@ -59,8 +59,6 @@ pub fn remove_undoes_add(board: Scoreboard, id: Int, contact: Contact, band: Ban
   var changed = copy board
   changed.add(id, contact)
   removed = changed.remove(id)
-  prove changed.ids() == board.ids()
-  prove changed.entries() == board.entries()
   proof same_log_same_result(board, changed, band)
   removed == contact
     and changed.entries() == board.entries()
@@ -84,7 +82,6 @@ pub fn removal_costs_its_quote(take board: Scoreboard, id: Int) -> Bool {
     scoring.counting(log),
   )
   prove is_dupe(board.log() + [entry], entry) == is_dupe(board.log(), entry)
-  prove if scoring.takes_over(board.log(), entry) { counted and is_station_worked(board, removed) }
   was_taken_over = counted and is_station_worked(board, removed)
   before - board.score() == board.quote(removed) and (board.score() <= before or was_taken_over)
 }
@@ -135,7 +132,6 @@ pub fn a_dupe_earns_nothing(
 
   spec entry = Entry { id, contact }
   prove is_dupe(board.log(), entry)
-  proof dupes.one_more_dupe(board.log(), entry, band)
   line = board.summary(band)
   board.quote(contact) == 0
     and changed.score() == board.score()

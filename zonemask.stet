@@ -13,9 +13,9 @@ import ./band as bands { band_count }
 import ./call_sign
 import ./dupes { has_distinct_ids, is_first_rival }
 import ./scoring {
-  band_multipliers, contacts_in, contacts_on, countries_worked, dupes_on, points_on, zones_worked,
-  comes_first, counting, is_dupe, is_with, takes_over, is_country_worked, is_worked, less_one,
-  multipliers_of, points_of, score_of,
+  band_multipliers, comes_first, contacts_in, contacts_on, counting, countries_worked, dupes_on,
+  is_country_worked, is_dupe, is_with, is_worked, less_one, multipliers_of, points_of, points_on,
+  score_of, takes_over, zones_worked,
 }
 import ./mask as masks
 import ./ranking { outranks }
@@ -110,7 +110,6 @@ pub fn Scoreboard.replay(zone_count: Zone, entries: [Entry]) -> Scoreboard fails
     invariant board.zone_count == zone_count and is_valid_log(zone_count, entries[..at])
     invariant board.logged() == entries[..at].map(done => done.contact)
     invariant board.ids() == entries[..at].map(done => done.id)
-    invariant board.log() == entries[..at]
     invariant every id: Int {
       board.get(id) is none or any done in entries[..at] { done.id == id }
     }
@@ -226,11 +225,7 @@ pub fn Scoreboard.remove(edit self, id: Int) -> Contact? {
   rival = @stations.first_for(contact)
   spec log = entries_in(@contacts)
   prove is_permutation(log + [entry], (old self).log())
-  prove is_index_of(@stations, @contacts)
   prove is_first_rival(log, contact, rival) by { first_is_found(@stations, @contacts, contact) }
-  prove has_distinct_ids(log) and every other in log { other.id != id } by {
-    log_matches_map(@contacts)
-  }
 
   proof dupes.counted_after_removal(@totals.counted, (old self).log(), entry, log, rival)
   proof dupes.one_less_entry((old self).log(), entry, log, rival)
@@ -279,7 +274,6 @@ pub fn Scoreboard.has_worked(self, band: Band, zone: Zone) -> Bool {
 pub fn Scoreboard.has_worked_country(self, band: Band, country: Country) -> Bool {
   claim result == is_country_worked(@counted(), band, country)
 
-  proof scoring.scoring_ignores_order(@totals.counted, @counted())
   @totals.country_tally(band, country) > 0
 }
 
@@ -290,7 +284,6 @@ pub fn Scoreboard.mask(self, band: Band) -> U128 {
       and has_bit(result.high, k) == is_worked(@counted(), band, k + 65)
   }
 
-  proof scoring.scoring_ignores_order(@totals.counted, @counted())
   @totals.mask(band).bits
 }
 
@@ -302,7 +295,6 @@ pub fn Scoreboard.needed(self, band: Band) -> List<Zone> {
 
   claim every i in 1..result.size { result[i - 1] < result[i] }
 
-  proof scoring.scoring_ignores_order(@totals.counted, @counted())
   @totals.mask(band).missing_up_to(@zone_count)
 }
 
@@ -347,7 +339,6 @@ pub fn Scoreboard.multipliers(self) -> Int {
 pub fn Scoreboard.points(self) -> i128 {
   claim result == points_of(@counted())
 
-  proof scoring.scoring_ignores_order(@totals.counted, @counted())
   @totals.points
 }
 
@@ -446,10 +437,9 @@ proof fn log_matches_map(contacts: Map<Int, Contact>) {
 proof fn first_is_found(stations: Stations, contacts: Map<Int, Contact>, contact: Contact) {
   require is_index_of(stations, contacts)
   claim is_first_rival(entries_in(contacts), contact, stations.first_for(contact))
-
-  log_matches_map(contacts)
 }
 
+// What logging an entry would score, in each of the cases that `quote` tells apart.
 spec fn quote_is_right(counted: [Contact], log: [Entry], entry: Entry, rival: Entry?) -> Bool {
   before = score_of(counting(log))
   after = score_of(counting(log + [entry]))
