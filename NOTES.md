@@ -20,13 +20,11 @@ None.
 10. A log that I saved with an earlier version is still read, with every contact on its band.
 
 ## Other rules
-- The score is the points of the contacts that count, times their zones and countries on all bands.
-- Of the contacts with one call sign on one band, the earliest counts. At equal times, it's the one
-  with most points, then the lowest zone, the lowest country (none is lowest) and the lowest id.
 - A contact that counts brings its zone and its country even if it has 0 points.
 - Any Int can be an id, and an id can be used again once its entry is removed.
 - If a contact's zone isn't the contest's and its id is in use too, the refusal names the zone. A
-  dupe is refused for its zone like any other contact. A replay reports the first entry that's wrong.
+  dupe is refused for its zone like any other contact. A replay reports the first entry that's
+  wrong.
 - Every band counts. The caller leaves out contacts on bands that its contest doesn't use.
 - `entries()` lists the log in the order it was made, except that a removal moves the last entry
   into the gap.
@@ -34,5 +32,5 @@ None.
   ever renamed in code, it keeps the name that it was saved under.
 - A saved entry that lacks its id, band, zone or points isn't read, since a guess would give a wrong
   score. A saved call sign is read in either case.
-- A saved log records neither deletions nor its number of zones. `json.decode` skips a field that it
-  doesn't know, so an entry that a caller marks `"deleted":true` still scores.
+- `json.decode` skips a field that it doesn't know, so an entry that a caller marks `"deleted":true`
+  still scores.

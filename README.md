@@ -1,10 +1,12 @@
 # zonemask
 
-A Stet package for radio contest loggers. It keeps each band's worked zones as a bit mask of up to 90
-zones, and says exactly what a proposed contact would add to the score. The score is the points of
-all contacts times the multipliers, and a zone is one multiplier on each band where it's worked.
-Only zones count, so if your contest has other multipliers, as CQ WW has countries, this isn't its
-whole score.
+A Stet package for radio contest loggers. It keeps each band's worked zones as a bit mask of up to
+90 zones, and says exactly what a proposed contact would add to the score. The score is the points
+of the contacts that count, times the multipliers. A zone is one multiplier on each band where it's
+worked, and so is a country.
+
+It knows nothing of modes or headquarters stations. So if your contest lets you work a station once
+per mode, or has other multipliers, as the IARU HF Championship does, this isn't its score.
 
 Add it to your project with `stet add PATH/TO/THIS/FOLDER radio/zonemask`, and then:
 
@@ -28,6 +30,28 @@ fn main() {
 }
 ```
 
+A contact may also have a `call`, which is a call sign with a time, and a `country`:
+
+```stet
+import radio/zonemask { Call, CallSign, Contact, Scoreboard, cq_zones }
+
+fn main() {
+  sign = CallSign.of("dl1abc") else return
+  first = Contact { band: :m20, zone: 14, points: 3, call: Call { sign, time: 100 }, country: 230 }
+  var board = Scoreboard.new(cq_zones)
+  board.add(1, first)
+  Console.print("{board.score()}")  // 6, which is 3 points times a zone and a country
+
+  again = Contact { ..first, zone: 15, call: Call { sign, time: 500 } }
+  Console.print("{board.quote(again)}")  // 0, since it would be a dupe
+  board.add(2, again)
+  Console.print("{board.summary(:m20).dupes}")  // 1
+
+  _ = board.remove(1)
+  Console.print("{board.status(2) == :counts}")  // true, since entry 2 has taken over
+}
+```
+
 demo/main.stet is a longer example, which also saves its log.
 
 | Call | What it does |
@@ -35,66 +59,111 @@ demo/main.stet is a longer example, which also saves its log.
 | `Scoreboard.new(zone_count)` | Starts an empty log. The count is 1 to 90, such as `cq_zones` (40) or `itu_zones` (90). |
 | `add(id, contact)` | Logs a contact under an id that you choose. It fails if the id is in use, or the contest has no such zone. |
 | `remove(id)` | Takes out a deleted or busted entry and returns its contact, or none if there's no such entry. |
-| `quote(contact)` | Returns what logging the contact would add to the score. It fails if the contest has no such zone. |
+| `quote(contact)` | Returns what logging the contact would add to the score: 0 for a dupe, and maybe less if it takes over. It fails if the contest has no such zone. |
 | `score()`, `points()`, `multipliers()` | Return the totals. Scores, points and quotes are `i128`s. |
-| `has_worked(band, zone)`, `multipliers_on(band)` | Say whether a zone is worked on a band, and how many are. |
-| `mask(band)` | Returns a band's mask as a `U128`, in which zone 1 is the lowest bit. |
+| `has_worked(band, zone)`, `has_worked_country(band, country)` | Say whether a zone or a country is worked on a band. |
+| `multipliers_on(band)` | Returns the number of zones and countries that are worked on a band. |
+| `summary(band)` | Returns a band's line of the summary sheet: the `contacts` that count, `dupes`, `points`, `zones` and `countries`. |
+| `status(id)` | Returns `:counts` or `:dupe`, or none if there's no such entry. |
+| `counting_entry(band, call_sign)` | Returns the entry that counts for a station on a band, or none if it isn't worked there. |
+| `mask(band)` | Returns a band's mask as a `U128`, in which zone 1 is the lowest bit. It holds only zones. |
 | `needed(band)` | Lists the zones still needed on a band, lowest first. |
-| `get(id)`, `entries()` | Return one contact, or the whole log. Entries can be written and read as JSON. |
+| `get(id)`, `entries()` | Return one contact, or the whole log with its dupes. Entries can be written and read as JSON. |
 | `Scoreboard.replay(zone_count, entries)` | Rebuilds a scoreboard from a saved log. It fails if `add` would refuse any entry. |
 
-A contact's band is one of ADIF's 33, such as `:m160` or `:cm70`. For typed input, use
-`Band.from_label("20m")` and `Zone.of(n)`, which return none for what doesn't exist. You supply each
-contact's points (a `u32`), and leave out dupes, since even a contact with 0 points counts its zone.
-The entries don't hold the contest's `zone_count`, so save that beside them.
+A contact's band is one of ADIF's 33, such as `:m160` or `:cm70`. You supply its points (a `u32`),
+and look up its country, which is a number from 1 to 999. A call sign is 3 to 20 ASCII letters,
+digits or slashes. It's read in either case, and `"{sign}"` prints it in capitals. A time is any
+Int, such as seconds since 1970. For typed input, use `Band.from_label("20m")`, `Zone.of(n)`,
+`CallSign.of(text)` and `Country.of(n)`, which return none for what doesn't exist.
 
-A quote and the score take constant time, as do `add` and `remove` on average. A million contacts
-are quoted and logged in about 0.1 s.
+A quote and the score take constant time on average. So do `add` and `remove`, except that they take
+logarithmic time in the number of dupes of that one station. A million contacts are quoted and
+logged in about 0.1 s, or 0.4 s if they have call signs and countries.
+
+## Dupes
+Of the contacts with one call sign on one band, the earliest counts and the rest are dupes. At equal
+times, the one with most points counts, then the lowest zone, then the lowest country (none is
+lowest), then the lowest id. DL1ABC/P isn't DL1ABC, and a contact with no call sign always counts.
+
+A dupe is logged, listed and saved like any entry, but brings no points, zone or country. When the
+one that counts is removed, the next takes over with its own points, zone and country. A contact
+that you enter late, with an earlier time, takes over likewise. So a removal may raise the score,
+and a contact that takes over may lower it.
+
+## Saved logs
+`json.encode(board.entries())` writes a list of entries, and `json.decode<List<Entry>>` reads one. A
+contact's `call` and `country` are left out if it has none:
+
+```json
+[
+  {"id":6,"contact":{"band":"m20","zone":14,"points":3}},
+  {"id":7,"contact":{"band":"m20","zone":14,"points":3,"call":{"sign":"DL1ABC","time":100},"country":230}}
+]
+```
+
+An entry with an impossible call sign or country, or with just one of `sign` and `time`, isn't read.
+A saved log records neither deletions nor the contest's `zone_count`, so save that beside it.
+Earlier versions of this package skip `call` and `country`, so they'd score such a log on zones
+alone.
 
 ## What's proved
 These hold for every log and every mask. The scoring rules that they refer to are in scoring.stet,
 and the rules about several calls are in proved.stet.
-- A zone's bit is set exactly when the log has a contact in that zone on that band. The score is the
-  log's points times the number of those bits, so a zone counts once per band.
-- Logging a contact adds one multiplier if its zone is new on its band, and otherwise none. It
-  changes no bit but its own.
-- Removing the last contact in a zone clears its bit. Removing any other leaves it set, and no other
-  bit or entry changes.
-- A quote equals the score after logging the contact less the score before, and is never negative.
-- Logging a contact and then removing it puts the masks and the score back. Removing any entry, of
-  any age, costs just what that contact would then be quoted, and never raises the score.
+- An entry is a dupe exactly when the rule under "Dupes" says so. Each station that's logged on a
+  band has exactly one entry there that counts, and `counting_entry` finds it.
+- A dupe is quoted 0. Logging it changes no mask, country or score, and nothing on the summary sheet
+  but its band's number of dupes.
+- A zone's bit is set exactly when a contact that counts has that zone on that band, and a country
+  is worked likewise. The score is the points of those contacts times the number of those zones and
+  countries, so each counts once per band. A band's summary has exactly its share of them, and its
+  dupes.
+- Logging a station that's new on its band, or a contact with no call sign, adds one multiplier if
+  its zone is new there and one if its country is, and no others. It changes no bit but its own.
+- Removing the last contact that counts in a zone clears its bit, and a dupe that takes over sets
+  its own, which may be the same one. No other bit changes, and no other entry's contact does.
+- A quote equals the score after logging the contact less the score before. It's never negative,
+  unless the contact takes over.
+- Logging a contact and then removing it puts the entries, the masks and the score back. Removing
+  any entry, of any age, costs just what that contact would then be quoted. It never raises the
+  score, unless a dupe takes over.
+- Two scoreboards with the same entries have the same dupes, masks, summaries and score, in whatever
+  order they were logged and whatever was removed along the way.
 - `entries()` lists the log in the order that it was logged or replayed, except that a removal moves
   the last entry into the gap.
 - A log that replays in one order replays in every order, to the same masks and score. Replaying a
   scoreboard's own entries rebuilds its masks and score.
 - The zones needed on a band are exactly the contest's zones with no contact there, in order.
 - `add`, `quote` and `replay` fail only for the reasons above, and name the zone or the id at fault.
-  For `replay`, that's the first entry that's wrong. A refused `add`, or the removal of an entry that
-  isn't there, changes nothing.
+  For `replay`, that's the first entry that's wrong. A refused `add`, or the removal of an entry
+  that isn't there, changes nothing.
 - A list of entries that's written as JSON reads back the same in the same version of this package.
   That earlier versions' logs can be read is only tested.
 - `Band.from_label` finds a band by its label, in upper or lower case, and by no other text. That
   each band has the right label is only tested.
+- `CallSign.of` accepts just the texts described above, and keeps them in capitals.
 - A quote allocates no memory. The compiler checks that for this package's own build, and not for
   your program or for JavaScript.
 - None of the calls in the table panics, overflows or loops forever, short of running out of memory.
 
-The proofs assume the claims of Stet's standard library. They take each contact's band, zone and
-points as you give them, and can't say whether this score is the one in your contest's rules.
+The proofs assume the claims of Stet's standard library. They take each contact as you give it, and
+can't say whether this score is the one in your contest's rules.
 
 ## What's only tested
 - Each band's label is the wavelength in its name. The list of bands hasn't been compared with the
   ADIF standard itself.
-- A log that was saved earlier, with a contact on every band, is still read and written the same way.
-  A saved log that's cut short, lacks a field or has an impossible value isn't read.
-- The limit of 90 zones, the values of `cq_zones` and `itu_zones`, the wording of a refusal, and the
-  answers in the example above.
+- A log that was saved earlier, with a contact on every band, is still read and written the same
+  way. An entry with a call sign and a country is written as shown above. A saved log that's cut
+  short, lacks a field that it needs or has an impossible value isn't read.
+- The limits of 90 zones and 999 countries, the values of `cq_zones` and `itu_zones`, the wording of
+  a refusal, and the answers in the examples above.
 - Running time. A million contacts are quoted and logged, with the score read after each, and then
-  replayed and removed. Each of those three parts has to take under 10 s.
+  replayed and removed. That's done with no call signs, with a tenth of them dupes of different
+  stations, and with a tenth of them dupes of one station. Each part has to take under 10 s.
 
 The tests also compare the package with a plain list of entries, which is scored from scratch.
 
 ## What's checked at run time
-A zone has to be from 1 to 90, and points have to fit a `u32`. Reading JSON fails on any other. If
-your code passes a plain Int as a `Zone`, it panics there when that's out of range, so use `Zone.of`
-for typed input.
+A zone has to be from 1 to 90, a country from 1 to 999, and points have to fit a `u32`. Reading JSON
+fails on any other. If your code passes a plain Int as a `Zone` or a `Country`, it panics there when
+that's out of range, so use `Zone.of` and `Country.of` for typed input.

@@ -1,6 +1,6 @@
 // Uses the package as an importer does. zonemask.tests sees private names too, so it wouldn't
 // notice if one of these stopped being public.
-import zonemask { Contact, Refusal, Scoreboard, Zone, cq_zones, itu_zones }
+import zonemask { Call, CallSign, Contact, Refusal, Scoreboard, Zone, cq_zones, itu_zones }
 
 test "the example in README.md gives the answers that it shows" {
   var board = Scoreboard.new(cq_zones)
@@ -12,6 +12,22 @@ test "the example in README.md gives the answers that it shows" {
   _ = board.remove(1)
   expect board.has_worked(:m20, 14)
   expect Scoreboard.replay(cq_zones, board.entries()).needed(:m20).size == 39
+}
+
+test "the example with call signs in README.md gives the answers that it shows" {
+  sign = CallSign.of("dl1abc") else panic("it's a call sign")
+  first = Contact { band: :m20, zone: 14, points: 3, call: Call { sign, time: 100 }, country: 230 }
+  var board = Scoreboard.new(cq_zones)
+  board.add(1, first)
+  expect board.score() == 6
+
+  again = Contact { ..first, zone: 15, call: Call { sign, time: 500 } }
+  expect board.quote(again) == 0
+  board.add(2, again)
+  expect board.summary(:m20).dupes == 1
+
+  _ = board.remove(1)
+  expect board.status(2) == :counts
 }
 
 test "a typed zone exists only from 1 to 90" {
