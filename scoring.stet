@@ -21,9 +21,23 @@ pub data Contact {
   country: Country? = none,
 }
 
+// A record with optional fields can't be printed by default, and callers print contacts.
+pub Contact is Shown {
+  fn text(self) -> LogLine {
+    head: LogLine = "Contact \{ band: {@band}, zone: {@zone}, points: {@points}"
+    with_call: LogLine = if @call is some(call) { "{head}, call: {call}" } else { head }
+    if @country is some(country) { "{with_call}, country: {country} }" } else { "{with_call} }" }
+  }
+}
+
 // A contact under its id, as it's kept in a saved log.
 pub data Entry { id: Int, contact: Contact }
 
+pub Entry is Shown {
+  fn text(self) -> LogLine { "Entry \{ id: {@id}, contact: {@contact} }" }
+}
+
+pub Contact is Json
 pub Entry is Json
 
 // These are the scoring rules that the claims refer to. They know nothing of masks or running

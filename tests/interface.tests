@@ -1,6 +1,6 @@
 // Uses the package as an importer does. zonemask.tests sees private names too, so it wouldn't
 // notice if one of these stopped being public.
-import zonemask { Call, CallSign, Contact, Refusal, Scoreboard, Zone, cq_zones, itu_zones }
+import zonemask { Call, CallSign, Contact, Entry, Refusal, Scoreboard, Zone, cq_zones, itu_zones }
 
 test "the example in README.md gives the answers that it shows" {
   var board = Scoreboard.new(cq_zones)
@@ -38,3 +38,13 @@ test "a typed zone exists only from 1 to 90" {
 expect Scoreboard.new(cq_zones).zone_count == 40
 expect Scoreboard.new(itu_zones).zone_count == 90
 expect "{Refusal.id_in_use(7)}" == "the log already has an entry 7"
+
+test "a contact prints just the facts that it has" {
+  contact = Contact { band: :m20, zone: 14, points: 3 }
+  expect "{Entry { id: 1, contact }}"
+    == `Entry { id: 1, contact: Contact { band: m20, zone: 14, points: 3 } }`
+
+  sign = CallSign.of("dl1abc") else panic("it's a call sign")
+  expect "{Contact { ..contact, call: Call { sign, time: 100 }, country: 230 }}"
+    == `Contact { band: m20, zone: 14, points: 3, call: Call { sign: DL1ABC, time: 100 }, country: 230 }`
+}
