@@ -133,7 +133,8 @@ and the rules about several calls are in proved.stet.
   the last entry into the gap.
 - A log that replays in one order replays in every order, to the same masks and score. Replaying a
   scoreboard's own entries rebuilds its masks and score.
-- The zones needed on a band are exactly the contest's zones with no contact there, in order.
+- The zones needed on a band are exactly the contest's zones that no contact that counts has there,
+  in order.
 - `add`, `quote` and `replay` fail only for the reasons above, and name the zone or the id at fault.
   For `replay`, that's the first entry that's wrong. A refused `add`, or the removal of an entry
   that isn't there, changes nothing.
@@ -156,7 +157,7 @@ can't say whether this score is the one in your contest's rules.
   way. An entry with a call sign and a country is written as shown above. A saved log that's cut
   short, lacks a field that it needs or has an impossible value isn't read.
 - The limits of 90 zones and 999 countries, the values of `cq_zones` and `itu_zones`, the wording of
-  a refusal, and the answers in the examples above.
+  a refusal, how a contact prints, and the answers in the examples above.
 - Running time. A million contacts are quoted and logged, with the score read after each, and then
   replayed and removed. That's done with no call signs, with a tenth of them dupes of different
   stations, and with a tenth of them dupes of one station. Each part has to take under 10 s.
