@@ -11,13 +11,15 @@ None.
 4. The score change that I'm quoted is exactly what I get by logging the contact, even for a dupe or
    a late entry.
 5. The same entries give the same dupes, masks and score, in whatever order I logged or replayed
-   them, and whatever I removed along the way.
+   them, and whatever I removed or corrected along the way.
 6. A zone is listed as needed on a band exactly when I have no contact that counts in it there.
 7. Working a station never lowers my score, unless that contact takes over from another. Removing
    the contact that I just logged puts everything back.
 8. A call that's refused, such as deleting an entry twice, changes nothing.
 9. A contact that I type as 40m counts on 40m, and likewise for every band.
 10. A log that I saved with an earlier version is still read, with every contact on its band.
+11. A correction changes no other entry's contact, and moves no entry in the log.
+12. Correcting an entry back to what it was puts everything back.
 
 ## Other rules
 - A contact that counts brings its zone and its country even if it has 0 points.
@@ -25,6 +27,8 @@ None.
 - If a contact's zone isn't the contest's and its id is in use too, the refusal names the zone. A
   dupe is refused for its zone like any other contact. A replay reports the first entry that's
   wrong.
+- If a correction's zone isn't the contest's and there's no such entry either, the refusal names the
+  zone.
 - Every band counts. The caller leaves out contacts on bands that its contest doesn't use.
 - `entries()` lists the log in the order it was made, except that a removal moves the last entry
   into the gap.
