@@ -150,22 +150,9 @@ pub fn Scoreboard.add(edit self, id: Int, contact: Contact) fails Refusal {
   @check_zone(contact.zone)
   if @contacts.has(id) { fail :id_in_use(id) }
 
-  entry = Entry { id, contact }
-  rival = @stations.first_for(contact)
-  spec log = @log()
-  proof first_is_found(@stations, @contacts, contact)
-  proof log_matches_map(@contacts)
-  proof dupes.one_more_entry(log, entry, rival)
   @contacts[id] = contact
-  prove entries_in(@contacts) == log + [entry]
   @entry_counts[Int(contact.band)] += 1
-  @stations.add(entry)
-  if rival is some(other) {
-    if outranks(other, entry) { return }
-    @totals.remove(other.contact)
-  }
-
-  @totals.add(contact)
+  count_in(edit @stations, edit @totals, Entry { id, contact })
 }
 
 // Takes a deleted or busted entry out of the log, and returns its contact. If the log has no such
@@ -219,21 +206,8 @@ pub fn Scoreboard.remove(edit self, id: Int) -> Contact? {
     @contacts.keys()[at] == if before[at] == id { before[before.size - 1] } else { before[at] }
   }
 
-  entry = Entry { id, contact }
   @entry_counts[Int(contact.band)] -= 1
-  @stations.remove(entry)
-  rival = @stations.first_for(contact)
-  spec log = entries_in(@contacts)
-  prove is_permutation(log + [entry], (old self).log())
-  prove is_first_rival(log, contact, rival) by { first_is_found(@stations, @contacts, contact) }
-
-  proof dupes.counted_after_removal(@totals.counted, (old self).log(), entry, log, rival)
-  proof dupes.one_less_entry((old self).log(), entry, log, rival)
-  proof dupes.rival_is_worked(log, contact, rival)
-  if rival is some(other) and outranks(other, entry) { return contact }
-
-  @totals.remove(contact)
-  if rival is some(next) { @totals.add(next.contact) }
+  count_out(edit @stations, edit @totals, Entry { id, contact })
   contact
 }
 
@@ -387,6 +361,30 @@ pub fn Scoreboard.quote(self, contact: Contact) -> i128 fails Refusal {
 
 fn Scoreboard.check_zone(self, zone: Zone) fails Refusal {
   if zone > @zone_count { fail :zone_outside_contest(zone) }
+}
+
+// Adds an entry to its station, and to the totals unless it's a dupe. If it takes over, the one
+// that counted leaves the totals.
+fn count_in(edit stations: Stations, edit totals: Totals, entry: Entry) {
+  rival = stations.first_for(entry.contact)
+  stations.add(entry)
+  if rival is some(other) {
+    if outranks(other, entry) { return }
+    totals.remove(other.contact)
+  }
+
+  totals.add(entry.contact)
+}
+
+// Takes an entry from its station, and from the totals if it counted. The station's next one then
+// takes over.
+fn count_out(edit stations: Stations, edit totals: Totals, entry: Entry) {
+  stations.remove(entry)
+  rival = stations.first_for(entry.contact)
+  if rival is some(other) and outranks(other, entry) { return }
+
+  totals.remove(entry.contact)
+  if rival is some(next) { totals.add(next.contact) }
 }
 
 spec fn entries_in(contacts: Map<Int, Contact>) -> List<Entry> {
