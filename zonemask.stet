@@ -211,6 +211,20 @@ pub fn Scoreboard.remove(edit self, id: Int) -> Contact? {
   contact
 }
 
+// Replaces an entry's contact with what it should have been, and returns the contact as it was. The
+// entry keeps its id and its place in the log. If the log has no such entry, this returns none and
+// changes nothing. Other entries may take over or become dupes, at the old station and the new.
+pub fn Scoreboard.correct(edit self, id: Int, contact: Contact) -> Contact? fails Refusal {
+  @check_zone(contact.zone)
+  previous = try @get(id)
+  @contacts[id] = contact
+  @entry_counts[Int(previous.band)] -= 1
+  @entry_counts[Int(contact.band)] += 1
+  count_out(edit @stations, edit @totals, Entry { id, contact: previous })
+  count_in(edit @stations, edit @totals, Entry { id, contact })
+  previous
+}
+
 // Returns the contact that's logged under an id.
 pub fn Scoreboard.get(self, id: Int) -> Contact? { @contacts.get(id) }
 
