@@ -40,7 +40,7 @@ type Id = Int where 0 <= it < 8
 type Pick = Int where 0 <= it < 3
 type ZonePick = Int where 0 <= it < 5
 data Picks { band: Pick, zone: ZonePick, points: u32, call: (Pick, Pick)?, country: Pick? }
-type Step = add(Id, Picks) | remove(Id) | replay_shuffled(u8)
+type Step = add(Id, Picks) | correct(Id, Picks) | remove(Id) | replay_shuffled(u8)
 
 fn sign_of(text: Str) -> CallSign { CallSign.of(text) else panic("it's a call sign") }
 
@@ -57,6 +57,7 @@ fn Picks.contact(self) -> Contact {
 fn take_step(edit board: Scoreboard, edit model: Model, step: Step) {
   match step {
     :add(id, picks) => add(edit board, edit model, id, picks.contact())
+    :correct(id, picks) => correct(edit board, edit model, id, picks.contact())
     :remove(id) => {
       expect board.remove(id) == model.entries.first_where(entry => entry.id == id)?.contact
       if model.entries.find_where(entry => entry.id == id) is some(gap) {
@@ -83,6 +84,17 @@ fn add(edit board: Scoreboard, edit model: Model, id: Int, contact: Contact) {
     model.entries.push(Entry { id, contact })
     expect board.quote(contact) == model.score() - before
     board.add(id, contact)
+  }
+}
+
+fn correct(edit board: Scoreboard, edit model: Model, id: Int, contact: Contact) {
+  if contact.zone > zone_count {
+    expect board.correct(id, contact) fails :zone_outside_contest(81)
+  } else if model.entries.find_where(entry => entry.id == id) is some(at) {
+    expect board.correct(id, contact) == model.entries[at].contact
+    model.entries[at].contact = contact
+  } else {
+    expect board.correct(id, contact) is none
   }
 }
 
@@ -145,7 +157,7 @@ test "a scoreboard agrees with a plain list of entries" (steps: List<Step>) {
 // do.
 test "a scoreboard agrees with a plain list through a pile of dupes" {
   var rng = random.new(each(1..9)), board = Scoreboard.new(zone_count), model = Model {}
-  for _ in 0..250 {
+  for _ in 0..335 {
     picks = Picks {
       band: 1,
       zone: rng.below(5),
@@ -154,9 +166,10 @@ test "a scoreboard agrees with a plain list through a pile of dupes" {
       country: Pick.of(rng.below(4)),
     }
 
-    step: Step = match rng.below(30) {
+    step: Step = match rng.below(40) {
       0 => :replay_shuffled(u8(rng.below(256)))
       1..=9 => :remove(rng.below(8))
+      10..=19 => :correct(rng.below(8), picks)
       else => :add(rng.below(8), picks)
     }
 
