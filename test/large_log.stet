@@ -1,6 +1,6 @@
 // Runs a million contacts through each call, and prints and checks how long they take. A busy
 // station's contest log has some ten thousand.
-import zonemask { Band, Call, CallSign, Contact, Scoreboard, itu_zones }
+import zonemask { Band, Call, CallSign, Contact, Entry, Scoreboard, itu_zones }
 
 // Each part takes about a second at most, so only a call that searches the log should come near
 // this.
@@ -23,6 +23,24 @@ fn timed<E>(what: Str, work: fn() fails E) fails E | Mismatch {
   elapsed = Clock.monotonic() - start
   Console.print("{what}: {elapsed}")
   check("the time to {what}", elapsed < time_limit)
+}
+
+// Gives each entry the contact from the other end of the log, which leaves the score as it was, and
+// then undoes that.
+fn correct_every_entry(edit board: Scoreboard) {
+  log = board.entries()
+  score = board.score()
+  mirrored = List.filled_by(log.size, at => Entry { ..log[log.size - 1 - at], id: log[at].id })
+  for (what, before, after) in [("correct", log, mirrored), ("correct back", mirrored, log)] {
+    timed(
+      what,
+      () => for at, entry in after {
+        check("a replaced contact", board.correct(entry.id, entry.contact) == before[at].contact)
+      },
+    )
+
+    check("the corrected log", board.entries() == after and board.score() == score)
+  }
 }
 
 fn main() {
@@ -58,6 +76,8 @@ fn run_contest(log_size: Size) {
     check("the replayed score", rebuilt.score() == full_score)
     check("the replayed masks", Band.all.all(band => rebuilt.mask(band) == board.mask(band)))
   })
+
+  correct_every_entry(edit board)
 
   timed(
     "remove",
@@ -110,6 +130,8 @@ fn run_with_dupes(log_size: Size, duped_stations: Int) {
       check("the replayed dupes", rebuilt.status(id) == board.status(id))
     }
   })
+
+  correct_every_entry(edit board)
 
   timed(
     "remove by id",
