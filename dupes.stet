@@ -116,6 +116,18 @@ pub proof fn one_less_entry(before: [Entry], entry: Entry, log: [Entry], rival: 
   }
 }
 
+// A log is any one of its entries and the rest, in which that entry's id is free.
+pub proof fn one_entry_apart(log: [Entry], at: Int) {
+  require has_distinct_ids(log), 0 <= at < log.size
+
+  spec rest = log.without(at)
+
+  claim is_permutation(rest + [log[at]], log)
+  claim has_distinct_ids(rest), every other in rest { other.id != log[at].id }
+
+  prove log == log[..at] + [log[at]] + log[at + 1..]
+}
+
 proof fn dupes_after(log: [Entry], entry: Entry, rival: Entry?) {
   require has_distinct_ids(log), every other in log { other.id != entry.id }
   require is_first_rival(log, entry.contact, rival)

@@ -66,6 +66,43 @@ pub fn remove_undoes_add(board: Scoreboard, id: Int, contact: Contact, band: Ban
     and changed.score() == board.score()
 }
 
+// A correction lists each entry where it was, and every other one with the contact that it had.
+pub fn correction_moves_nothing(board: Scoreboard, id: Int, contact: Contact) -> Bool {
+  require contact.zone <= board.zone_count
+  claim succeeds and result
+
+  var changed = copy board
+  _ = changed.correct(id, contact)
+  changed.entries()
+    == board.entries().map(entry => if entry.id == id { Entry { id, contact } } else { entry })
+}
+
+// Correcting an entry back to the contact that was returned puts the entries, the dupes, the masks,
+// the lines and the score back.
+pub fn correction_is_undone(
+  board: Scoreboard,
+  id: Int,
+  contact: Contact,
+  other: Int,
+  band: Band,
+) -> Bool {
+  require contact.zone <= board.zone_count, board.get(id) is not none
+  claim succeeds and result
+
+  var changed = copy board
+  previous = changed.correct(id, contact) else return false
+  undone = changed.correct(id, previous)
+  prove changed.log() == board.log()
+  proof same_log_same_result(board, changed, band)
+  proof same_log_same_dupes(board, changed, other, band)
+  undone == contact
+    and changed.entries() == board.entries()
+    and changed.status(other) == board.status(other)
+    and changed.mask(band) == board.mask(band)
+    and changed.summary(band) == board.summary(band)
+    and changed.score() == board.score()
+}
+
 // Removing any entry, however long ago it was logged, costs just what working that station again
 // would bring, and so never raises the score unless a dupe takes over.
 pub fn removal_costs_its_quote(take board: Scoreboard, id: Int) -> Bool {
@@ -87,7 +124,7 @@ pub fn removal_costs_its_quote(take board: Scoreboard, id: Int) -> Bool {
 }
 
 // Two scoreboards with the same entries have the same dupes, masks, lines and score, whatever was
-// logged or removed on the way to each.
+// logged, corrected or removed on the way to each.
 pub fn history_is_ignored(a: Scoreboard, b: Scoreboard, id: Int, band: Band) -> Bool {
   proved require is_permutation(a.entries(), b.entries())
   claim result

@@ -18,6 +18,8 @@ test "each rule holds of a real log" {
   expect remove_undoes_add(board, 4, contact, band)
   expect only_a_new_zone_counts(board, 4, contact, :m40, 14, 230)
   for id in 1..=4 { expect removal_costs_its_quote(board, id) }
+  for id in 1..=4 { expect correction_moves_nothing(board, id, contact) }
+  for id in 1..=3 { expect correction_is_undone(board, id, contact, 1, band) }
 }
 
 test "each rule holds of a log with dupes" {
@@ -48,5 +50,9 @@ test "each rule holds of a log with dupes" {
   for id in 1..=4 {
     expect removal_costs_its_quote(board, id) and a_station_counts_once(board, id)
     expect history_is_ignored(board, Scoreboard.replay(90, log.reversed()), id, :m20)
+    expect correction_moves_nothing(board, id, contact)
+    for corrected in 1..=3 {
+      expect correction_is_undone(board, corrected, contact, id, :m20)
+    }
   }
 }

@@ -20,7 +20,7 @@ import ./scoring {
 import ./mask as masks
 import ./ranking { outranks }
 import ./stations { Stations }
-import ./totals { Totals }
+import ./totals { Totals, max_contacts }
 
 pub type Band = bands.Band
 pub type Zone = masks.Zone
@@ -150,9 +150,15 @@ pub fn Scoreboard.add(edit self, id: Int, contact: Contact) fails Refusal {
   @check_zone(contact.zone)
   if @contacts.has(id) { fail :id_in_use(id) }
 
+  entry = Entry { id, contact }
+  spec log = @log()
+  proof log_matches_map(@contacts)
+  proof index_matches_log(@stations, @contacts)
   @contacts[id] = contact
+  prove entries_in(@contacts) == log + [entry]
   @entry_counts[Int(contact.band)] += 1
-  count_in(edit @stations, edit @totals, Entry { id, contact })
+  count_in(edit @stations, edit @totals, entry, proof_only(log))
+  proof index_matches_log(@stations, @contacts)
 }
 
 // Takes a deleted or busted entry out of the log, and returns its contact. If the log has no such
@@ -206,8 +212,19 @@ pub fn Scoreboard.remove(edit self, id: Int) -> Contact? {
     @contacts.keys()[at] == if before[at] == id { before[before.size - 1] } else { before[at] }
   }
 
+  entry = Entry { id, contact }
+  spec log = entries_in(@contacts)
+  prove is_permutation(log + [entry], (old self).log())
+  proof log_matches_map(@contacts)
+  proof index_matches_log(@stations, old @contacts)
+  proof step_ignores_order(@stations, @totals, (old self).log(), log + [entry])
   @entry_counts[Int(contact.band)] -= 1
-  count_out(edit @stations, edit @totals, Entry { id, contact })
+  count_out(edit @stations, edit @totals, entry, proof_only(log))
+  proof index_matches_log(@stations, @contacts)
+  spec rival = @stations.first_for(contact)
+  proof first_is_found(@stations, @contacts, contact)
+  proof dupes.one_less_entry((old self).log(), entry, log, rival)
+  proof dupes.rival_is_worked(log, contact, rival)
   contact
 }
 
@@ -215,13 +232,46 @@ pub fn Scoreboard.remove(edit self, id: Int) -> Contact? {
 // entry keeps its id and its place in the log. If the log has no such entry, this returns none and
 // changes nothing. Other entries may take over or become dupes, at the old station and the new.
 pub fn Scoreboard.correct(edit self, id: Int, contact: Contact) -> Contact? fails Refusal {
+  claim fails == (contact.zone > @zone_count)
+  claim if fails refusal { refusal == :zone_outside_contest(contact.zone) }
+  claim if succeeds { result == (old self).get(id) }
+  claim if fails or (old self).get(id) is none {
+    identical(self, old self)
+  } else {
+    @get(id) == contact
+  }
+
+  // No other entry's contact changes, and no entry moves.
+  claim every other: Int { other == id or @get(other) == (old self).get(other) }
+  claim @ids() == (old self).ids()
+  claim @zone_count == old @zone_count
+
   @check_zone(contact.zone)
   previous = try @get(id)
+  spec at = @contacts.position(id) else 0
+  spec log = @log()
+  spec rest = log.without(at)
+  proof log_matches_map(@contacts)
+  proof index_matches_log(@stations, @contacts)
+  prove log[at] == Entry { id, contact: previous }
+  proof dupes.one_entry_apart(log, at)
+  proof step_ignores_order(@stations, @totals, log, rest + [Entry { id, contact: previous }])
   @contacts[id] = contact
+  prove entries_in(@contacts) == log.with_item_at(at, Entry { id, contact })
+  prove entries_in(@contacts).without(at) == rest
+  proof log_matches_map(@contacts)
+  proof dupes.one_entry_apart(entries_in(@contacts), at)
   @entry_counts[Int(previous.band)] -= 1
   @entry_counts[Int(contact.band)] += 1
-  count_out(edit @stations, edit @totals, Entry { id, contact: previous })
-  count_in(edit @stations, edit @totals, Entry { id, contact })
+  count_out(edit @stations, edit @totals, Entry { id, contact: previous }, proof_only(rest))
+  count_in(edit @stations, edit @totals, Entry { id, contact }, proof_only(rest))
+  proof step_ignores_order(
+    @stations,
+    @totals,
+    rest + [Entry { id, contact }],
+    entries_in(@contacts),
+  )
+  proof index_matches_log(@stations, @contacts)
   previous
 }
 
@@ -378,9 +428,19 @@ fn Scoreboard.check_zone(self, zone: Zone) fails Refusal {
 }
 
 // Adds an entry to its station, and to the totals unless it's a dupe. If it takes over, the one
-// that counted leaves the totals.
-fn count_in(edit stations: Stations, edit totals: Totals, entry: Entry) {
+// that counted leaves the totals. Here and in `count_out`, `rest` is the log without the entry.
+fn count_in(
+  edit stations: Stations,
+  edit totals: Totals,
+  entry: Entry,
+  rest: ProofOnly<List<Entry>>,
+) {
+  proved require is_in_step(stations, totals, rest), has_room_for(rest, entry)
+  claim is_in_step(stations, totals, rest + [entry])
+
   rival = stations.first_for(entry.contact)
+  proof first_is_in_log(stations, rest, entry.contact)
+  proof dupes.one_more_entry(rest, entry, rival)
   stations.add(entry)
   if rival is some(other) {
     if outranks(other, entry) { return }
@@ -392,9 +452,19 @@ fn count_in(edit stations: Stations, edit totals: Totals, entry: Entry) {
 
 // Takes an entry from its station, and from the totals if it counted. The station's next one then
 // takes over.
-fn count_out(edit stations: Stations, edit totals: Totals, entry: Entry) {
+fn count_out(
+  edit stations: Stations,
+  edit totals: Totals,
+  entry: Entry,
+  rest: ProofOnly<List<Entry>>,
+) {
+  proved require is_in_step(stations, totals, rest + [entry]), has_room_for(rest, entry)
+  claim is_in_step(stations, totals, rest)
+
   stations.remove(entry)
   rival = stations.first_for(entry.contact)
+  proof first_is_in_log(stations, rest, entry.contact)
+  proof dupes.counted_after_removal(totals.counted, rest + [entry], entry, rest, rival)
   if rival is some(other) and outranks(other, entry) { return }
 
   totals.remove(entry.contact)
@@ -438,6 +508,42 @@ spec fn is_index_of(stations: Stations, contacts: Map<Int, Contact>) -> Bool {
     stations.has(entry)
       == (entry.contact.call is not none and contacts.get(entry.id) == entry.contact)
   }
+}
+
+// The same, of a list. Halfway through a correction, the stations match no map that the code has.
+spec fn is_index_of_log(stations: Stations, log: [Entry]) -> Bool {
+  every entry: Entry {
+    stations.has(entry) == (entry.contact.call is not none and log.has(entry))
+  }
+}
+
+spec fn is_in_step(stations: Stations, totals: Totals, log: [Entry]) -> Bool {
+  is_index_of_log(stations, log) and is_permutation(totals.counted, counting(log))
+}
+
+spec fn has_room_for(log: [Entry], entry: Entry) -> Bool {
+  log.size < max_contacts and has_distinct_ids(log) and every other in log { other.id != entry.id }
+}
+
+proof fn index_matches_log(stations: Stations, contacts: Map<Int, Contact>) {
+  claim is_index_of(stations, contacts) == is_index_of_log(stations, entries_in(contacts))
+
+  log_matches_map(contacts)
+  prove every entry: Entry {
+    entries_in(contacts).has(entry) == (contacts.get(entry.id) == entry.contact)
+  }
+}
+
+proof fn step_ignores_order(stations: Stations, totals: Totals, a: [Entry], b: [Entry]) {
+  require is_in_step(stations, totals, a), is_permutation(a, b)
+  claim is_in_step(stations, totals, b)
+
+  dupes.counting_ignores_order(a, b)
+}
+
+proof fn first_is_in_log(stations: Stations, log: [Entry], contact: Contact) {
+  require is_index_of_log(stations, log)
+  claim is_first_rival(log, contact, stations.first_for(contact))
 }
 
 proof fn log_matches_map(contacts: Map<Int, Contact>) {
