@@ -124,8 +124,6 @@ pub proof fn one_entry_apart(log: [Entry], at: Int) {
 
   claim is_permutation(rest + [log[at]], log)
   claim has_distinct_ids(rest), every other in rest { other.id != log[at].id }
-
-  prove log == log[..at] + [log[at]] + log[at + 1..]
 }
 
 proof fn dupes_after(log: [Entry], entry: Entry, rival: Entry?) {

@@ -158,7 +158,6 @@ pub fn Scoreboard.add(edit self, id: Int, contact: Contact) fails Refusal {
   prove entries_in(@contacts) == log + [entry]
   @entry_counts[Int(contact.band)] += 1
   count_in(edit @stations, edit @totals, entry, proof_only(log))
-  proof index_matches_log(@stations, @contacts)
 }
 
 // Takes a deleted or busted entry out of the log, and returns its contact. If the log has no such
@@ -220,7 +219,6 @@ pub fn Scoreboard.remove(edit self, id: Int) -> Contact? {
   proof step_ignores_order(@stations, @totals, (old self).log(), log + [entry])
   @entry_counts[Int(contact.band)] -= 1
   count_out(edit @stations, edit @totals, entry, proof_only(log))
-  proof index_matches_log(@stations, @contacts)
   spec rival = @stations.first_for(contact)
   proof first_is_found(@stations, @contacts, contact)
   proof dupes.one_less_entry((old self).log(), entry, log, rival)
@@ -527,11 +525,6 @@ spec fn has_room_for(log: [Entry], entry: Entry) -> Bool {
 
 proof fn index_matches_log(stations: Stations, contacts: Map<Int, Contact>) {
   claim is_index_of(stations, contacts) == is_index_of_log(stations, entries_in(contacts))
-
-  log_matches_map(contacts)
-  prove every entry: Entry {
-    entries_in(contacts).has(entry) == (contacts.get(entry.id) == entry.contact)
-  }
 }
 
 proof fn step_ignores_order(stations: Stations, totals: Totals, a: [Entry], b: [Entry]) {
