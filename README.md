@@ -52,12 +52,33 @@ fn main() {
 }
 ```
 
+To fix something that you miscopied, give the entry's id and the whole contact as it should have
+been. The entry keeps its place in the log, and you get back the contact as it was:
+
+```stet
+import radio/zonemask { Contact, Scoreboard, cq_zones }
+
+fn main() {
+  var board = Scoreboard.new(cq_zones)
+  board.add(1, Contact { band: :m20, zone: 15, points: 3 })
+  board.add(2, Contact { band: :m20, zone: 14, points: 3 })
+
+  previous = board.correct(1, Contact { band: :m20, zone: 14, points: 3 }) else return
+  Console.print("{board.score()}")  // 6, since zone 15 is no longer worked
+  Console.print("{board.entries().map(entry => entry.id)}")  // [1, 2]
+
+  _ = board.correct(1, previous)  // This undoes it.
+  Console.print("{board.score()}")  // 12
+}
+```
+
 demo/main.stet is a longer example, which also saves its log.
 
 | Call | What it does |
 |-|-|
 | `Scoreboard.new(zone_count)` | Starts an empty log. The count is 1 to 90, such as `cq_zones` (40) or `itu_zones` (90). |
 | `add(id, contact)` | Logs a contact under an id that you choose. It fails if the id is in use, or the contest has no such zone. |
+| `correct(id, contact)` | Replaces an entry's contact where it stands, and returns the contact as it was, or none if there's no such entry. It fails if the contest has no such zone, whether or not the entry is there. |
 | `remove(id)` | Takes out a deleted or busted entry and returns its contact, or none if there's no such entry. |
 | `quote(contact)` | Returns what logging the contact would add to the score: 0 for a dupe, and maybe less if it takes over. It fails if the contest has no such zone. |
 | `score()`, `points()`, `multipliers()` | Return the totals. Scores, points and quotes are `i128`s. |
@@ -79,7 +100,8 @@ Int, such as seconds since 1970. For typed input, use `Band.from_label("20m")`, 
 
 A quote and the score take constant time on average. So do `add` and `remove`, except that they take
 logarithmic time in the number of dupes of that one station. A million contacts are quoted and
-logged in about 0.1 s, or 0.4 s if they have call signs and countries.
+logged in about 0.1 s, or 0.4 s if they have call signs and countries. A correction takes about as
+long as a `remove` and an `add`.
 
 ## Dupes
 Of the contacts with one call sign on one band, the earliest counts and the rest are dupes. At equal
@@ -89,7 +111,8 @@ lowest), then the lowest id. DL1ABC/P isn't DL1ABC, and a contact with no call s
 A dupe is logged, listed and saved like any entry, but brings no points, zone or country. When the
 one that counts is removed, the next takes over with its own points, zone and country. A contact
 that you enter late, with an earlier time, takes over likewise. So a removal may raise the score,
-and a contact that takes over may lower it.
+and a contact that takes over may lower it. After a correction the same rule decides afresh, both
+for the station that the entry had and for the one that it has now.
 
 ## Saved logs
 `json.encode(board.entries())` writes a list of entries, and `json.decode<List<Entry>>` reads one. A
@@ -103,9 +126,9 @@ contact's `call` and `country` are left out if it has none:
 ```
 
 An entry with an impossible call sign or country, or with just one of `sign` and `time`, isn't read.
-A saved log records neither deletions nor the contest's `zone_count`, so save that beside it.
-Earlier versions of this package skip `call` and `country`, so they'd score such a log on zones
-alone.
+A saved log records no deletions or corrections. Nor does it have the contest's `zone_count`, so
+save that beside it. Earlier versions of this package skip `call` and `country`, so they'd score
+such a log on zones alone.
 
 ## What's proved
 These hold for every log and every mask. The scoring rules that they refer to are in scoring.stet,
@@ -127,17 +150,20 @@ and the rules about several calls are in proved.stet.
 - Logging a contact and then removing it puts the entries, the masks and the score back. Removing
   any entry, of any age, costs just what that contact would then be quoted. It never raises the
   score, unless a dupe takes over.
+- A correction gives the entry its new contact and returns the old one. It changes no other entry's
+  contact, and moves no entry in the log. Correcting it back puts the entries, the dupes, the masks,
+  the summaries and the score back.
 - Two scoreboards with the same entries have the same dupes, masks, summaries and score, in whatever
-  order they were logged and whatever was removed along the way.
+  order they were logged and whatever was corrected or removed along the way.
 - `entries()` lists the log in the order that it was logged or replayed, except that a removal moves
   the last entry into the gap.
 - A log that replays in one order replays in every order, to the same masks and score. Replaying a
   scoreboard's own entries rebuilds its masks and score.
 - The zones needed on a band are exactly the contest's zones that no contact that counts has there,
   in order.
-- `add`, `quote` and `replay` fail only for the reasons above, and name the zone or the id at fault.
-  For `replay`, that's the first entry that's wrong. A refused `add`, or the removal of an entry
-  that isn't there, changes nothing.
+- `add`, `correct`, `quote` and `replay` fail only for the reasons above, and name the zone or the
+  id at fault. For `replay`, that's the first entry that's wrong. A refused `add` or `correct`
+  changes nothing, and nor does correcting or removing an entry that isn't there.
 - A list of entries that's written as JSON reads back the same in the same version of this package.
   That earlier versions' logs can be read is only tested.
 - `Band.from_label` finds a band by its label, in upper or lower case, and by no other text. That
@@ -159,8 +185,9 @@ can't say whether this score is the one in your contest's rules.
 - The limits of 90 zones and 999 countries, the values of `cq_zones` and `itu_zones`, the wording of
   a refusal, how a contact prints, and the answers in the examples above.
 - Running time. A million contacts are quoted and logged, with the score read after each, and then
-  replayed and removed. That's done with no call signs, with a tenth of them dupes of different
-  stations, and with a tenth of them dupes of one station. Each part has to take under 10 s.
+  replayed, corrected, corrected back and removed. That's done with no call signs, with a tenth of
+  them dupes of different stations, and with a tenth of them dupes of one station. Each part has to
+  take under 10 s.
 
 The tests also compare the package with a plain list of entries, which is scored from scratch.
 
