@@ -132,46 +132,57 @@ such a log on zones alone.
 
 ## What's proved
 These hold for every log and every mask. The scoring rules that they refer to are in scoring.stet,
-and the rules about several calls are in proved.stet.
+and the rules about several calls are in proved.stet. A contact *counts* if it isn't a dupe, and it
+*takes over* when it becomes the one that counts for its station, in place of another.
+
+**Scoring**
 - An entry is a dupe exactly when the rule under "Dupes" says so. Each station that's logged on a
   band has exactly one entry there that counts, and `counting_entry` finds it.
-- A dupe is quoted 0. Logging it changes no mask, country or score, and nothing on the summary sheet
-  but its band's number of dupes.
-- A zone's bit is set exactly when a contact that counts has that zone on that band, and a country
-  is worked likewise. The score is the points of those contacts times the number of those zones and
-  countries, so each counts once per band. A band's summary has exactly its share of them, and its
-  dupes.
-- Logging a station that's new on its band, or a contact with no call sign, adds one multiplier if
-  its zone is new there and one if its country is, and no others. It changes no bit but its own.
-- Removing the last contact that counts in a zone clears its bit, and a dupe that takes over sets
-  its own, which may be the same one. No other bit changes, and no other entry's contact does.
+- A zone or a country is worked on a band exactly when a contact that counts has it there. A band's
+  mask has just its worked zones, and `needed` lists the contest's other zones, lowest first.
+- The score is the points of the contacts that count, times the worked zones and countries, each
+  counted once per band. Each number in a band's summary is exact too.
 - A quote equals the score after logging the contact less the score before. It's never negative,
   unless the contact takes over.
-- Logging a contact and then removing it puts the entries, the masks and the score back. Removing
-  any entry, of any age, costs just what that contact would then be quoted. It never raises the
-  score, unless a dupe takes over.
+
+**Changing the log**
+- A dupe is quoted 0. Logging it changes no mask, country or score, and nothing on the summary sheet
+  but its band's number of dupes.
+- Logging a station that's new on its band, or a contact with no call sign, adds one multiplier if
+  its zone is new there and one if its country is, and no others. No other zone's bit changes.
+- Removing the last contact that counts in a zone clears that zone's bit. Whenever a dupe takes over
+  from a removed contact, the bit for the dupe's zone is then set, even if it's the same zone. A
+  removal changes no other bit, and no other entry's contact.
+- Logging a contact and then removing it puts the entries, the masks and the score back.
+- After you remove any entry, a quote for its contact is exactly what the score lost. A removal
+  never raises the score, unless a dupe takes over.
 - A correction gives the entry its new contact and returns the old one. It changes no other entry's
-  contact, and moves no entry in the log. Correcting it back puts the entries, the dupes, the masks,
-  the summaries and the score back.
+  contact, though it may change which entries are dupes, and it moves no entry in the log.
+  Correcting it back puts the entries, the dupes, the masks, the summaries and the score back.
+
+**Order and saving**
 - Two scoreboards with the same entries have the same dupes, masks, summaries and score, in whatever
   order they were logged and whatever was corrected or removed along the way.
 - `entries()` lists the log in the order that it was logged or replayed, except that a removal moves
   the last entry into the gap.
 - A log that replays in one order replays in every order, to the same masks and score. Replaying a
   scoreboard's own entries rebuilds its masks and score.
-- The zones needed on a band are exactly the contest's zones that no contact that counts has there,
-  in order.
-- `add`, `correct`, `quote` and `replay` fail only for the reasons above, and name the zone or the
-  id at fault. For `replay`, that's the first entry that's wrong. A refused `add` or `correct`
-  changes nothing, and nor does correcting or removing an entry that isn't there.
 - A list of entries that's written as JSON reads back the same in the same version of this package.
   That earlier versions' logs can be read is only tested.
+
+**Input and failures**
+- `add`, `correct`, `quote` and `replay` fail exactly when the table of calls says so, and name the
+  zone or the id at fault. For `replay`, that's in the first entry that's wrong. A refused `add` or
+  `correct` changes nothing, and nor does correcting or removing an entry that isn't there.
 - `Band.from_label` finds a band by its label, in upper or lower case, and by no other text. That
   each band has the right label is only tested.
-- `CallSign.of` accepts just the texts described above, and keeps them in capitals.
+- `CallSign.of` accepts exactly the texts of 3 to 20 ASCII letters, digits or slashes, and keeps
+  them in capitals.
 - A quote allocates no memory. The compiler checks that for this package's own build, and not for
   your program or for JavaScript.
 - None of the calls in the table panics, overflows or loops forever, short of running out of memory.
+  But your own code panics if it passes a number that can't be a zone or a country, such as zone 91,
+  even to `has_worked`. See "What's checked at run time".
 
 The proofs assume the claims of Stet's standard library. They take each contact as you give it, and
 can't say whether this score is the one in your contest's rules.
