@@ -9,6 +9,10 @@ fn print_score(board: Scoreboard) {
   Console.print("{board.points()} points x {board.multipliers()} multipliers = {board.score()}")
 }
 
+fn restore(saved: Str) -> Scoreboard {
+  Scoreboard.replay(cq_zones, json.decode<List<Entry>>(saved))
+}
+
 fn main() {
   var board = Scoreboard.new(cq_zones)
   board.add(1, Contact { band: :m20, zone: 14, points: 3 })
@@ -31,5 +35,5 @@ fn main() {
 
   saved = json.encode(board.entries())
   Console.print("After a restart:")
-  print_score(Scoreboard.replay(cq_zones, json.decode<List<Entry>>(saved)))
+  print_score(restore(saved))
 }

@@ -1,3 +1,4 @@
+import json
 import system { FakeLog, FakeStdout }
 
 test "the demo prints its contest" {
@@ -14,4 +15,9 @@ test "the demo prints its contest" {
     "After a restart:",
     "9 points x 2 multipliers = 18",
   ]
+}
+
+test "the demo refuses a log with a field that isn't part of the saved form" {
+  saved = `[{"id":1,"contact":{"band":"m20","zone":14,"points":3,"Country":230}}]`
+  expect restore(saved) fails json.Error { path: "[0].contact.Country", .. }
 }

@@ -1,0 +1,85 @@
+// The numbered cases are those of the ticket "Don't lose part of a contact without a word".
+import json { Sample }
+import zonemask { Entry, Scoreboard, cq_zones }
+
+const a = `{"id":1,"contact":{"band":"m20","zone":14,"points":3,"call":{"sign":"DL1ABC","time":100},"country":230}}`
+const b = `{"id":2,"contact":{"band":"m20","zone":15,"points":3,"call":{"sign":"DL1ABC","time":500},"country":230}}`
+
+// Reads a log as README.md shows.
+fn read_log(saved: Str) -> List<Entry> { json.decode<List<Entry>>(saved) }
+
+fn restore(saved: Str) -> Scoreboard { Scoreboard.replay(cq_zones, read_log(saved)) }
+
+test "case 1: a log is read, and saved again as the same text" {
+  board = restore("[{a},{b}]")
+  expect board.score() == 6 and board.points() == 3 and board.status(2) == :dupe
+  expect json.encode(board.entries()) == "[{a},{b}]"
+}
+
+test "case 2: a misspelled field is refused" {
+  misspelled = a.replace("country", "Country")
+  expect read_log("[{misspelled},{b}]") fails json.Error { path: "[0].contact.Country", .. }
+}
+
+test "case 3: a misplaced field is refused" {
+  misplaced = b.replace(`"call":{"sign":"DL1ABC","time":500}`, `"sign":"DL1ABC","time":500`)
+  expect read_log("[{a},{misplaced}]") fails json.Error { path: "[1].contact.sign", .. }
+}
+
+test "case 4: an extra field is refused in an entry, a call or a contact" {
+  saved = "[{a},{b}]"
+  deleted = saved.replace(`"id":1`, `"id":1,"deleted":true`)
+  expect read_log(deleted) fails json.Error { path: "[0].deleted", .. }
+
+  with_mode = saved.replace(`"time":500`, `"time":500,"mode":"CW"`)
+  expect read_log(with_mode) fails json.Error { path: "[1].contact.call.mode", .. }
+
+  with_note = saved.replace(`"zone":15`, `"zone":15,"note":null`)
+  expect read_log(with_note) fails json.Error { path: "[1].contact.note", .. }
+}
+
+test "case 5: fields may come in any order, with any spacing" {
+  board = restore(
+    `[ {"contact": {"country":230, "call":{"time":100,"sign":"dl1abc"}, "points":3, "zone":14, "band":"m20"}, "id":1} ]`
+  )
+  expect board.score() == 6 and json.encode(board.entries()) == "[{a}]"
+}
+
+test "case 6: a call and a country may be left out or be null, and a log may be empty" {
+  bare = `[{"id":1,"contact":{"band":"m20","zone":14,"points":3}}]`
+  with_nulls = bare.replace(`"points":3`, `"points":3,"call":null,"country":null`)
+  expect restore(bare).score() == 3 and restore(with_nulls).score() == 3
+  expect restore("[]").score() == 0
+}
+
+test "a field that's given twice is refused" {
+  twice = b.replace(`"zone":15`, `"zone":15,"country":null`)
+  expect read_log("[{a},{twice}]") fails json.Error { path: "[1].contact.country", .. }
+}
+
+// `first` is the first field that each part of an entry is saved with.
+table Part | first: Str {
+  entry    | `"id":`
+  contact  | `"band":`
+  call     | `"sign":`
+}
+
+// Every field is in `b` already, so any name is either not part of the saved form or a repeat.
+test "one more field is refused at its entry, whatever it is and wherever it stands" (
+  before: List<Entry>,
+  after: List<Entry>,
+  where_in: Part,
+  name: Text,
+  value: Sample,
+) {
+  field = "{json.quote(name)}:{value.tree().json()}"
+  damaged = b.replace(where_in.first, "{field},{where_in.first}")
+  entries =
+    before.map(entry => json.encode(entry)) + [damaged] + after.map(entry => json.encode(entry))
+  _ = read_log("[{entries.join(",")}]") catch e {
+    expect e.path.starts_with("[{before.size}]")
+    return
+  }
+
+  panic("the log was read")
+}
