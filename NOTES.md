@@ -1,7 +1,9 @@
 # Notes
 
 ## Open questions about the spec
-None.
+- Should `"stet_version":1` in an entry, a contact or a call be refused? Stet's readers take it as
+  the record's own version, which is 1, and refuse any other value. So it's read, and isn't saved
+  again. No part of a contact is lost, and refusing it would need a reader of our own.
 
 ## Rules that must always hold
 1. A station counts once per band, and so do a zone and a country, however many contacts I make.
@@ -17,9 +19,11 @@ None.
    the contact that I just logged puts everything back.
 8. A call that's refused, such as deleting an entry twice, changes nothing.
 9. A contact that I type as 40m counts on 40m, and likewise for every band.
-10. A log that I saved with an earlier version is still read, with every contact on its band.
+10. A log that I saved with this version or an earlier one is still read, with the same contacts.
 11. A correction changes no other entry's contact, and moves no entry in the log.
 12. Correcting an entry back to what it was puts everything back.
+13. A saved log that I read as README.md shows is read whole, or refused with the place of the
+    fault. No field in it is dropped without a word, apart from the mark in the question above.
 
 ## Other rules
 - A contact that counts brings its zone and its country even if it has 0 points.
@@ -36,5 +40,4 @@ None.
   ever renamed in code, it keeps the name that it was saved under.
 - A saved entry that lacks its id, band, zone or points isn't read, since a guess would give a wrong
   score. A saved call sign is read in either case.
-- `json.decode` skips a field that it doesn't know, so an entry that a caller marks `"deleted":true`
-  still scores.
+- A saved number has no point, so a log with `"points":3.0` is refused. No version writes that.

@@ -115,8 +115,8 @@ and a contact that takes over may lower it. After a correction the same rule dec
 for the station that the entry had and for the one that it has now.
 
 ## Saved logs
-`json.encode(board.entries())` writes a list of entries, and `json.decode<List<Entry>>` reads one. A
-contact's `call` and `country` are left out if it has none:
+Save a log with `json.encode(board.entries())`. Read it with `json.decode_strict<List<Entry>>`, and
+give that to `Scoreboard.replay`. A contact's `call` and `country` are left out if it has none:
 
 ```json
 [
@@ -125,7 +125,22 @@ contact's `call` and `country` are left out if it has none:
 ]
 ```
 
-An entry with an impossible call sign or country, or with just one of `sign` and `time`, isn't read.
+Fields may come in any order and with any spacing, and `call` and `country` may be null. The whole
+log is refused if an entry, its contact or its call has any other field, or has one twice. The only
+exception is `"stet_version":1`, which Stet accepts on any record, and which says nothing about the
+contact. A log is also refused for an impossible call sign or country, or for just one of `sign` and
+`time`. The refusal is a `json.Error` that says where the fault is. It counts entries from 0, so
+this one is in the second entry, and its `path` is `[1].contact.Country`:
+
+```text
+"[1].contact": line 3: Country isn't allowed here. Did you mean country?
+```
+
+**Don't read a log with `json.decode` or `json.try_decode`.** They skip a misspelled, misplaced or
+unknown field without a word, so the score may be wrong, and the next save erases that field. The
+package can't make them refuse it and still prove that a log reads back. A program that uses either
+still builds and runs, but keeps dropping such fields until you change it to `json.decode_strict`.
+
 A saved log records no deletions or corrections. Nor does it have the contest's `zone_count`, so
 save that beside it. Earlier versions of this package skip `call` and `country`, so they'd score
 such a log on zones alone.
@@ -193,6 +208,8 @@ can't say whether this score is the one in your contest's rules.
 - A log that was saved earlier, with a contact on every band, is still read and written the same
   way. An entry with a call sign and a country is written as shown above. A saved log that's cut
   short, lacks a field that it needs or has an impossible value isn't read.
+- `json.decode_strict` refuses a log with a field that isn't part of the saved form, and says which
+  entry has it.
 - The limits of 90 zones and 999 countries, the values of `cq_zones` and `itu_zones`, the wording of
   a refusal, how a contact prints, and the answers in the examples above.
 - Running time. A million contacts are quoted and logged, with the score read after each, and then

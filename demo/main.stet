@@ -9,8 +9,9 @@ fn print_score(board: Scoreboard) {
   Console.print("{board.points()} points x {board.multipliers()} multipliers = {board.score()}")
 }
 
+// This refuses a log with a misspelled or misplaced field, which `json.decode` would drop.
 fn restore(saved: Str) -> Scoreboard {
-  Scoreboard.replay(cq_zones, json.decode<List<Entry>>(saved))
+  Scoreboard.replay(cq_zones, json.decode_strict<List<Entry>>(saved))
 }
 
 fn main() {

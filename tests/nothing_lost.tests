@@ -6,7 +6,7 @@ const a = `{"id":1,"contact":{"band":"m20","zone":14,"points":3,"call":{"sign":"
 const b = `{"id":2,"contact":{"band":"m20","zone":15,"points":3,"call":{"sign":"DL1ABC","time":500},"country":230}}`
 
 // Reads a log as README.md shows.
-fn read_log(saved: Str) -> List<Entry> { json.decode<List<Entry>>(saved) }
+fn read_log(saved: Str) -> List<Entry> { json.decode_strict<List<Entry>>(saved) }
 
 fn restore(saved: Str) -> Scoreboard { Scoreboard.replay(cq_zones, read_log(saved)) }
 
@@ -57,11 +57,44 @@ test "a field that's given twice is refused" {
   expect read_log("[{a},{twice}]") fails json.Error { path: "[1].contact.country", .. }
 }
 
+test "a refusal is worded as README.md shows" {
+  misspelled = b.replace("country", "Country")
+  _ = read_log("[\n{a},\n{misspelled}\n]") catch e {
+    expect "{e}" == `"[1].contact": line 3: Country isn't allowed here. Did you mean country?`
+    return
+  }
+
+  panic("the log was read")
+}
+
+test "a number with a point is refused, even if it's whole" {
+  with_point = b.replace(`"points":3`, `"points":3.0`)
+  expect read_log("[{a},{with_point}]") fails json.Error { path: "[1].contact.points", .. }
+}
+
+// README.md warns of this.
+test "a program that still calls json.decode skips a field that it doesn't know" {
+  marked = a.replace(`"id":1`, `"id":1,"deleted":true`)
+  expect json.decode<List<Entry>>("[{marked}]") == read_log("[{a}]")
+}
+
 // `first` is the first field that each part of an entry is saved with.
 table Part | first: Str {
   entry    | `"id":`
   contact  | `"band":`
   call     | `"sign":`
+}
+
+// Stet's JSON lets any record say which version it is, and one that doesn't say is version 1.
+const version_mark = `"stet_version":1`
+
+test "Stet's mark of a record's version is read if it's 1, and refused otherwise" {
+  first = each(Part.all).first
+  marked = "[{b}]".replace(first, "{version_mark},{first}")
+  expect read_log(marked) == read_log("[{b}]")
+
+  version = each("0", "2", "null", `"1"`)
+  expect read_log(marked.replace(version_mark, `"stet_version":` + version)) fails json.Error { .. }
 }
 
 // Every field is in `b` already, so any name is either not part of the saved form or a repeat.
@@ -73,6 +106,8 @@ test "one more field is refused at its entry, whatever it is and wherever it sta
   value: Sample,
 ) {
   field = "{json.quote(name)}:{value.tree().json()}"
+  if field == version_mark { return }
+
   damaged = b.replace(where_in.first, "{field},{where_in.first}")
   entries =
     before.map(entry => json.encode(entry)) + [damaged] + after.map(entry => json.encode(entry))

@@ -16,7 +16,7 @@ const labels: List<Text> = [
 
 type Reader = strict | lenient
 
-// Either may be in a program that imports the package, so each test here tries both.
+// README.md shows the strict reader, and older programs use the other. Each test here tries both.
 fn decode<T: Json + Owned>(reader: Reader, saved: [u8]) -> T {
   match reader {
     :strict => json.decode_strict<T>(saved)
