@@ -1,6 +1,6 @@
 // The numbered cases are those of the ticket "Don't lose part of a contact without a word".
 import json { Sample }
-import zonemask { Entry, Scoreboard, cq_zones }
+import zonemask { Contact, Entry, Scoreboard, Zone, cq_zones }
 
 const a = `{"id":1,"contact":{"band":"m20","zone":14,"points":3,"call":{"sign":"DL1ABC","time":100},"country":230}}`
 const b = `{"id":2,"contact":{"band":"m20","zone":15,"points":3,"call":{"sign":"DL1ABC","time":500},"country":230}}`
@@ -9,6 +9,12 @@ const b = `{"id":2,"contact":{"band":"m20","zone":15,"points":3,"call":{"sign":"
 fn read_log(saved: Str) -> List<Entry> { json.decode_strict<List<Entry>>(saved) }
 
 fn restore(saved: Str) -> Scoreboard { Scoreboard.replay(cq_zones, read_log(saved)) }
+
+// Changes an entry's zone as README.md shows.
+fn change_zone(edit board: Scoreboard, id: Int, zone: Zone) {
+  logged = board.get(id) else panic("it's logged")
+  _ = board.correct(id, Contact { band: logged.band, zone, points: logged.points })
+}
 
 test "case 1: a log is read, and saved again as the same text" {
   board = restore("[{a},{b}]")
@@ -50,6 +56,18 @@ test "case 6: a call and a country may be left out or be null, and a log may be 
   with_nulls = bare.replace(`"points":3`, `"points":3,"call":null,"country":null`)
   expect restore(bare).score() == 3 and restore(with_nulls).score() == 3
   expect restore("[]").score() == 0
+}
+
+test "case 7: changing a zone keeps the rest, and a correction erases what it leaves out" {
+  var board = restore("[{a},{b}]")
+  change_zone(edit board, 2, 16)
+  expect json.encode(board.entries()) == "[{a},{b.replace(`"zone":15`, `"zone":16`)}]"
+  expect board.status(2) == :dupe and board.score() == 6
+
+  bare = Contact { band: :m20, zone: 16, points: 3 }
+  _ = board.correct(2, bare)
+  expect board.get(2) == bare and board.status(2) == :counts
+  expect board.score() == 18 and board.points() == 6 and board.multipliers() == 3
 }
 
 test "a field that's given twice is refused" {
