@@ -1,6 +1,6 @@
 // The numbered cases are those of the ticket "Don't lose part of a contact without a word".
 import json { Sample }
-import zonemask { Contact, Entry, Scoreboard, Zone, cq_zones }
+import zonemask { Contact, Entry, Scoreboard, Zone, cq_zones, itu_zones }
 
 const a = `{"id":1,"contact":{"band":"m20","zone":14,"points":3,"call":{"sign":"DL1ABC","time":100},"country":230}}`
 const b = `{"id":2,"contact":{"band":"m20","zone":15,"points":3,"call":{"sign":"DL1ABC","time":500},"country":230}}`
@@ -135,4 +135,18 @@ test "one more field is refused at its entry, whatever it is and wherever it sta
   }
 
   panic("the log was read")
+}
+
+test "changing any contact's zone changes nothing else in it" (
+  id: Int,
+  contact: Contact,
+  zone: Zone,
+) {
+  var board = Scoreboard.new(itu_zones)
+  board.add(id, contact)
+  change_zone(edit board, id, zone)
+  expect board.get(id)?.zone == zone
+
+  change_zone(edit board, id, contact.zone)
+  expect board.get(id) == contact
 }
