@@ -53,22 +53,29 @@ fn main() {
 ```
 
 To fix something that you miscopied, give the entry's id and the whole contact as it should have
-been. The entry keeps its place in the log, and you get back the contact as it was:
+been. **Whatever you leave out is erased,** so a correction with just a band, a zone and points
+takes off the call sign, the time and the country. To change one thing and keep the rest, start from
+the logged contact, with `..logged`. The entry keeps its place in the log, and you get back the
+contact as it was:
 
 ```stet
-import radio/zonemask { Contact, Scoreboard, cq_zones }
+import radio/zonemask { Call, CallSign, Contact, Scoreboard, cq_zones }
 
 fn main() {
+  sign = CallSign.of("DL1ABC") else return
+  first = Contact { band: :m20, zone: 14, points: 3, call: Call { sign, time: 100 }, country: 230 }
   var board = Scoreboard.new(cq_zones)
-  board.add(1, Contact { band: :m20, zone: 15, points: 3 })
-  board.add(2, Contact { band: :m20, zone: 14, points: 3 })
+  board.add(1, first)
+  board.add(2, Contact { ..first, call: Call { sign, time: 500 } })
 
-  previous = board.correct(1, Contact { band: :m20, zone: 14, points: 3 }) else return
-  Console.print("{board.score()}")  // 6, since zone 15 is no longer worked
-  Console.print("{board.entries().map(entry => entry.id)}")  // [1, 2]
+  // This changes entry 2's zone, and keeps its band, points, call sign, time and country.
+  logged = board.get(2) else return
+  previous = board.correct(2, Contact { ..logged, zone: 15 }) else return
+  Console.print("{board.get(2)?.zone == 15}")  // true
+  Console.print("{board.score()}")  // 6, since entry 2 is still a dupe
 
-  _ = board.correct(1, previous)  // This undoes it.
-  Console.print("{board.score()}")  // 12
+  _ = board.correct(2, previous)  // This undoes it.
+  Console.print("{board.get(2) == logged}")  // true
 }
 ```
 
@@ -78,7 +85,7 @@ demo/main.stet is a longer example, which also saves its log.
 |-|-|
 | `Scoreboard.new(zone_count)` | Starts an empty log. The count is 1 to 90, such as `cq_zones` (40) or `itu_zones` (90). |
 | `add(id, contact)` | Logs a contact under an id that you choose. It fails if the id is in use, or the contest has no such zone. |
-| `correct(id, contact)` | Replaces an entry's contact where it stands, and returns the contact as it was, or none if there's no such entry. It fails if the contest has no such zone, whether or not the entry is there. |
+| `correct(id, contact)` | Replaces an entry's whole contact where it stands, so whatever you leave out is erased. It returns the contact as it was, or none if there's no such entry. It fails if the contest has no such zone, whether or not the entry is there. |
 | `remove(id)` | Takes out a deleted or busted entry and returns its contact, or none if there's no such entry. |
 | `quote(contact)` | Returns what logging the contact would add to the score: 0 for a dupe, and maybe less if it takes over. It fails if the contest has no such zone. |
 | `score()`, `points()`, `multipliers()` | Return the totals. Scores, points and quotes are `i128`s. |

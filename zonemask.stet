@@ -229,6 +229,9 @@ pub fn Scoreboard.remove(edit self, id: Int) -> Contact? {
 // Replaces an entry's contact with what it should have been, and returns the contact as it was. The
 // entry keeps its id and its place in the log. If the log has no such entry, this returns none and
 // changes nothing. Other entries may take over or become dupes, at the old station and the new.
+//
+// Whatever `contact` leaves out is erased. To change one thing and keep the rest, start from what
+// `get` returns, as in `Contact { ..logged, zone: 15 }`.
 pub fn Scoreboard.correct(edit self, id: Int, contact: Contact) -> Contact? fails Refusal {
   claim fails == (contact.zone > @zone_count)
   claim if fails refusal { refusal == :zone_outside_contest(contact.zone) }

@@ -31,6 +31,22 @@ test "the example with call signs in README.md gives the answers that it shows" 
 }
 
 test "the correction in README.md gives the answers that it shows" {
+  sign = CallSign.of("DL1ABC") else panic("it's a call sign")
+  first = Contact { band: :m20, zone: 14, points: 3, call: Call { sign, time: 100 }, country: 230 }
+  var board = Scoreboard.new(cq_zones)
+  board.add(1, first)
+  board.add(2, Contact { ..first, call: Call { sign, time: 500 } })
+
+  logged = board.get(2) else panic("it's logged")
+  previous = board.correct(2, Contact { ..logged, zone: 15 }) else panic("it's logged")
+  expect board.get(2)?.zone == 15
+  expect board.score() == 6
+
+  _ = board.correct(2, previous)
+  expect board.get(2) == logged
+}
+
+test "a correction takes away a zone that no other entry has, and undoing it brings that back" {
   var board = Scoreboard.new(cq_zones)
   board.add(1, Contact { band: :m20, zone: 15, points: 3 })
   board.add(2, Contact { band: :m20, zone: 14, points: 3 })

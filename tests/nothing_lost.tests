@@ -13,7 +13,7 @@ fn restore(saved: Str) -> Scoreboard { Scoreboard.replay(cq_zones, read_log(save
 // Changes an entry's zone as README.md shows.
 fn change_zone(edit board: Scoreboard, id: Int, zone: Zone) {
   logged = board.get(id) else panic("it's logged")
-  _ = board.correct(id, Contact { band: logged.band, zone, points: logged.points })
+  _ = board.correct(id, Contact { ..logged, zone })
 }
 
 test "case 1: a log is read, and saved again as the same text" {
