@@ -149,8 +149,12 @@ package can't make them refuse it and still prove that a log reads back. A progr
 still builds and runs, but keeps dropping such fields until you change it to `json.decode_strict`.
 
 A saved log records no deletions or corrections. Nor does it have the contest's `zone_count`, so
-save that beside it. Earlier versions of this package skip `call` and `country`, so they'd score
-such a log on zones alone.
+save that beside it.
+
+**An earlier version can destroy a newer log.** A version of this package from before call signs
+reads one without a word, but skips every `call` and `country`. It scores the log on zones alone,
+and counts the dupes. If it then saves the log, every call sign, time and country is lost for good.
+So don't open a log with such a version, or give it only a copy.
 
 ## What's proved
 These hold for every log and every mask. The scoring rules that they refer to are in scoring.stet,
