@@ -193,8 +193,9 @@ and the rules about several calls are in proved.stet. A contact *counts* if it i
   the last entry into the gap.
 - A log that replays in one order replays in every order, to the same masks and score. Replaying a
   scoreboard's own entries rebuilds its masks and score.
-- A list of entries that's written as JSON reads back the same in the same version of this package.
-  That earlier versions' logs can be read is only tested.
+- A list of entries that's written as JSON reads back the same in the same version of this package,
+  by `json.decode_strict`, `json.decode` or `json.try_decode`. That earlier versions' logs can be
+  read is only tested.
 
 **Input and failures**
 - `add`, `correct`, `quote` and `replay` fail exactly when the table of calls says so, and name the
@@ -212,6 +213,9 @@ and the rules about several calls are in proved.stet. A contact *counts* if it i
 
 The proofs assume the claims of Stet's standard library. They take each contact as you give it, and
 can't say whether this score is the one in your contest's rules.
+
+A program that trusts a published version assumes its claims, and needn't prove them again.
+slow/publish.sh checks that. It takes a few minutes, so run it by hand after you change a claim.
 
 ## What's only tested
 - Each band's label is the wavelength in its name. The list of bands hasn't been compared with the

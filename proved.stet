@@ -47,8 +47,14 @@ pub fn replay_rebuilds(board: Scoreboard, band: Band) -> Bool {
 }
 
 // A log that's written as JSON reads back the same, so it too rebuilds the masks and score.
-pub proof fn saved_log_reads_back(log: List<Entry>) {
-  claim json.try_decode<List<Entry>>(json.encode(log)) == log
+// README.md shows the first of these readers, and older programs use the others.
+pub fn saved_log_reads_back(log: List<Entry>) -> Bool {
+  claim succeeds and result
+
+  saved = json.encode(log)
+  json.decode_strict<List<Entry>>(saved) == log
+    and json.decode<List<Entry>>(saved) == log
+    and json.try_decode<List<Entry>>(saved) == log
 }
 
 // Removing a contact that has just been logged puts the entries, the masks and the score back.
@@ -218,6 +224,8 @@ proof fn same_log_same_result(a: Scoreboard, b: Scoreboard, band: Band) {
 }
 
 proof fn same_log_same_dupes(a: Scoreboard, b: Scoreboard, id: Int, band: Band) {
+  // A proof's Ints have no limits, and importers can only assume this if it states the code's.
+  require Int.min_value() <= id <= Int.max_value()
   require is_permutation(a.log(), b.log())
   claim a.status(id) == b.status(id) and a.summary(band) == b.summary(band)
 

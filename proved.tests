@@ -14,7 +14,7 @@ test "each rule holds of a real log" {
   contact = Contact { band, zone: 14, points: 2, country: 230 }
   expect quote_is_kept(board, 4, contact)
   expect order_is_ignored(90, log, log.reversed(), band)
-  expect replay_rebuilds(board, band)
+  expect replay_rebuilds(board, band) and saved_log_reads_back(log)
   expect remove_undoes_add(board, 4, contact, band)
   expect only_a_new_zone_counts(board, 4, contact, :m40, 14, 230)
   for id in 1..=4 { expect removal_costs_its_quote(board, id) }
@@ -45,6 +45,7 @@ test "each rule holds of a log with dupes" {
   board = Scoreboard.replay(90, log)
   contact = Contact { band: :m20, zone: 14, points: 0, call: Call { sign, time: each(10, 30) } }
   expect quote_is_kept(board, 4, contact)
+  expect saved_log_reads_back(log)
   expect remove_undoes_add(board, 4, contact, :m20)
   expect a_dupe_earns_nothing(board, 4, contact, :m20, 1)
   for id in 1..=4 {
