@@ -229,8 +229,9 @@ slow/publish.sh checks that. It takes a few minutes, so run it by hand after you
   a refusal, how a contact prints, and the answers in the examples above.
 - Running time. A million contacts are quoted and logged, with the score read after each, and then
   replayed, corrected, corrected back and removed. That's done with no call signs, with a tenth of
-  them dupes of different stations, and with a tenth of them dupes of one station. Each part has to
-  take under 10 s.
+  them dupes of different stations, and with a tenth of them dupes of one station. The logs with
+  dupes are also read from JSON, and refused for an extra field in their last entry. Each part has
+  to take under 10 s.
 
 The tests also compare the package with a plain list of entries, which is scored from scratch.
 

@@ -1,5 +1,6 @@
 // Runs a million contacts through each call, and prints and checks how long they take. A busy
 // station's contest log has some ten thousand.
+import json
 import zonemask { Band, Call, CallSign, Contact, Entry, Scoreboard, itu_zones }
 
 // Each part takes about a second at most, so only a call that searches the log should come near
@@ -41,6 +42,18 @@ fn correct_every_entry(edit board: Scoreboard) {
 
     check("the corrected log", board.entries() == after and board.score() == score)
   }
+}
+
+fn read_as_json(log: List<Entry>) {
+  saved = json.encode(log)
+  timed("read as JSON", () => check("the log read", json.decode_strict<List<Entry>>(saved) == log))
+
+  damaged = saved.trim_suffix("}]") + `,"deleted":true}]`
+  timed("refuse its last entry", () => {
+    var path = ""
+    _ = json.decode_strict<List<Entry>>(damaged) catch e { path = e.path }
+    check("the place of the fault", path == "[{log.size - 1}].deleted")
+  })
 }
 
 fn main() {
@@ -120,6 +133,7 @@ fn run_with_dupes(log_size: Size, duped_stations: Int) {
   )
 
   check("the dupes", Band.all.sum(band => board.summary(band).dupes) == log_size / 10)
+  read_as_json(board.entries())
 
   var rebuilt = Scoreboard.new(itu_zones)
   timed("save and replay backward", () => {
