@@ -1,5 +1,8 @@
 # Reviews
 
+Each review describes the commit that it names. The ticket "Don't lose part of a contact without a
+word" has since dealt with gaps 1, 2, 7 and 11, apart from the LICENSE.
+
 ## 2027-01-07, at 6df8f76
 **No bug found.** Everything was tried from a separate project that imports the package.
 
