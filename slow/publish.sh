@@ -5,6 +5,10 @@ set -eu
 scratch=$(mktemp -d)
 trap 'rm -rf "$scratch"' EXIT
 
+# Publishing writes package.proved beside the source, so this uses a clone of the last commit.
+git clone --quiet . "$scratch/source"
+cd "$scratch/source"
+
 status=0
 stet publish "$scratch/release" zonemask 1.0.0 >"$scratch/report" 2>&1 || status=$?
 cat "$scratch/report"
