@@ -1,12 +1,12 @@
-import ./zonemask { Call, CallSign }
+import ./tests/helpers { on }
 
 // These rules are proved for every call that meets their requirements. This shows that such calls
 // exist, and that they return.
 test "each rule holds of a real log" {
   log: List<Entry> = [
-    Entry { id: 1, contact: Contact { band: :m20, zone: 14, points: 3 } },
-    Entry { id: 2, contact: Contact { band: :m20, zone: 14, points: 1 } },
-    Entry { id: 3, contact: Contact { band: :m40, zone: 90, points: 0 } },
+    Entry { id: 1, contact: on(:m20, 14, 3) },
+    Entry { id: 2, contact: on(:m20, 14, 1) },
+    Entry { id: 3, contact: on(:m40, 90, 0) },
   ]
 
   board = Scoreboard.replay(90, log)
@@ -23,27 +23,14 @@ test "each rule holds of a real log" {
 }
 
 test "each rule holds of a log with dupes" {
-  sign = CallSign.of("K1A") else panic("it's a call sign")
   log: List<Entry> = [
-    Entry {
-      id: 1,
-      contact: Contact { band: :m20, zone: 14, points: 1, call: Call { sign, time: 20 } },
-    },
-    Entry {
-      id: 2,
-      contact: Contact {
-        band: :m20,
-        zone: 15,
-        points: 3,
-        call: Call { sign, time: 40 },
-        country: 1,
-      },
-    },
-    Entry { id: 3, contact: Contact { band: :m20, zone: 14, points: 3 } },
+    Entry { id: 1, contact: on(:m20, 14, 1, "K1A", 20) },
+    Entry { id: 2, contact: on(:m20, 15, 3, "K1A", 40, 1) },
+    Entry { id: 3, contact: on(:m20, 14, 3) },
   ]
 
   board = Scoreboard.replay(90, log)
-  contact = Contact { band: :m20, zone: 14, points: 0, call: Call { sign, time: each(10, 30) } }
+  contact = on(:m20, 14, 0, "K1A", each(10, 30))
   expect quote_is_kept(board, 4, contact)
   expect saved_log_reads_back(log)
   expect remove_undoes_add(board, 4, contact, :m20)

@@ -1,10 +1,6 @@
-import ./call_sign { CallSign }
-import ./scoring { Call, Contact }
+import ./tests/helpers { on }
 
-fn entry_at(time: Int, id: Int = 0) -> Entry {
-  sign = CallSign.of("K1A") else panic("it's a call sign")
-  Entry { id, contact: Contact { band: :m15, zone: 4, points: 3, call: Call { sign, time } } }
-}
+fn entry_at(time: Int, id: Int = 0) -> Entry { Entry { id, contact: on(:m15, 4, 3, "K1A", time) } }
 
 test "the earliest entry comes first, and then the one with the lowest id" {
   expect outranks(entry_at(Int.min_value(), 2), entry_at(Int.max_value(), 1))

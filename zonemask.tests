@@ -1,8 +1,5 @@
 import json
-
-fn on(band: Band, zone: Zone, points: u32) -> Contact { Contact { band, zone, points } }
-
-fn ids_of(board: Scoreboard) -> List<Int> { board.entries().map(entry => entry.id) }
+import ./tests/helpers { ids_of, on }
 
 test "an empty log scores nothing" {
   board = Scoreboard.new(cq_zones)

@@ -1,17 +1,7 @@
 // The numbered cases are those of the ticket "Correct an entry where it stands".
 import json
-import zonemask { Band, Call, CallSign, Contact, Country, Scoreboard, Summary, Zone, cq_zones }
-
-fn on(band: Band, zone: Zone, points: u32, text: Str, time: Int, country: Country) -> Contact {
-  sign = CallSign.of(text) else panic("it's a call sign")
-  Contact { band, zone, points, call: Call { sign, time }, country }
-}
-
-fn ids_of(board: Scoreboard) -> List<Int> { board.entries().map(entry => entry.id) }
-
-fn dupes_in(board: Scoreboard) -> List<Int> {
-  ids_of(board).filter(id => board.status(id) == :dupe)
-}
+import zonemask { Contact, Scoreboard, Summary, cq_zones }
+import ./helpers { dupes_in, ids_of, on }
 
 fn saved(board: Scoreboard) -> Text { json.encode(board.entries()) }
 
@@ -133,6 +123,7 @@ test "a dupe that was corrected takes over as it's now written" {
   board.add(7, on(:m20, 18, 1, "DL1ABC", 700, 230))
   _ = board.correct(5, on(:m20, 19, 2, "DL1ABC", 500, 230))
   expect dupes_in(board) == [5, 6, 7] and board.score() == 77
+  expect ids_of(board) == [1, 2, 3, 4, 5, 6, 7]
 
   _ = board.remove(1)
   expect board.status(5) == :counts and board.score() == 10 * 7

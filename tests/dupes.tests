@@ -1,21 +1,10 @@
 // The numbered cases are those of the ticket "Know the station".
 import json
-import zonemask {
-  Band, Call, CallSign, Contact, Country, Entry, Scoreboard, Summary, Zone, cq_zones,
-}
-
-fn sign_of(text: Str) -> CallSign { CallSign.of(text) else panic("it's a call sign") }
-
-fn on(band: Band, zone: Zone, points: u32, sign: Str, time: Int, country: Country?) -> Contact {
-  Contact { band, zone, points, call: Call { sign: sign_of(sign), time }, country }
-}
+import zonemask { Band, Contact, Entry, Scoreboard, Summary, cq_zones }
+import ./helpers { dupes_in, on, sign_of }
 
 fn counting_id(board: Scoreboard, band: Band, sign: Str) -> Int? {
   board.counting_entry(band, sign_of(sign))?.id
-}
-
-fn dupes_in(board: Scoreboard) -> List<Int> {
-  board.entries().map(entry => entry.id).filter(id => board.status(id) == :dupe).sorted()
 }
 
 const first_four: List<Contact> = [

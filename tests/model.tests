@@ -1,6 +1,7 @@
 // Compares the package with a plain list of entries, which is scored from scratch each time.
 import random
-import zonemask { Band, Call, CallSign, Contact, Country, Entry, Scoreboard, Status, Summary, Zone }
+import zonemask { Band, Call, Contact, Country, Entry, Scoreboard, Status, Summary, Zone }
+import ./helpers { sign_of }
 
 type Model { entries: List<Entry> = [] }
 
@@ -41,8 +42,6 @@ type Pick = Int where 0 <= it < 3
 type ZonePick = Int where 0 <= it < 5
 data Picks { band: Pick, zone: ZonePick, points: u32, call: (Pick, Pick)?, country: Pick? }
 type Step = add(Id, Picks) | correct(Id, Picks) | remove(Id) | replay_shuffled(u8)
-
-fn sign_of(text: Str) -> CallSign { CallSign.of(text) else panic("it's a call sign") }
 
 fn Picks.contact(self) -> Contact {
   Contact {
