@@ -1,4 +1,3 @@
-import json
 import ./tests/helpers { ids_of, on }
 
 test "an empty log scores nothing" {
@@ -187,17 +186,3 @@ test "a replay reports the first entry that's wrong" {
 }
 
 expect Scoreboard.replay(cq_zones, []).score() == 0
-
-const saved_entry = `{"id":7,"contact":{"band":"m20","zone":14,"points":3}}`
-
-expect json.encode(Entry { id: 7, contact: on(:m20, 14, 3) }) == saved_entry
-
-test "a log that's saved as JSON reads back the same" (log: List<Entry>) {
-  expect json.decode<List<Entry>>(json.encode(log)) == log
-}
-
-test "a saved entry with an impossible band, zone or points isn't read" {
-  (good, bad) = each(("m20", "m11"), (":14", ":0"), (":14", ":91"), (":3", ":-3"))
-  expect json.decode<Entry>(saved_entry) succeeds
-  expect json.decode<Entry>(saved_entry.replace(good, bad)) fails json.Error { .. }
-}

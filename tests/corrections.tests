@@ -1,6 +1,6 @@
 // The numbered cases are those of the ticket "Correct an entry where it stands".
 import json
-import zonemask { Contact, Scoreboard, Summary, cq_zones }
+import zonemask { Contact, Entry, Scoreboard, Summary, Zone, cq_zones, itu_zones }
 import ./helpers { dupes_in, ids_of, on }
 
 fn saved(board: Scoreboard) -> Text { json.encode(board.entries()) }
@@ -128,4 +128,38 @@ test "a dupe that was corrected takes over as it's now written" {
   _ = board.remove(1)
   expect board.status(5) == :counts and board.score() == 10 * 7
   expect board.has_worked(:m20, 19) and not board.has_worked(:m20, 16)
+}
+
+// Changes an entry's zone as README.md shows.
+fn change_zone(edit board: Scoreboard, id: Int, zone: Zone) {
+  logged = board.get(id) else panic("it's logged")
+  _ = board.correct(id, Contact { ..logged, zone })
+}
+
+test "changing a zone keeps the rest, and a correction erases what it leaves out" {
+  first = Entry { id: 1, contact: on(:m20, 14, 3, "DL1ABC", 100, 230) }
+  dupe = Entry { id: 2, contact: on(:m20, 15, 3, "DL1ABC", 500, 230) }
+  var board = Scoreboard.replay(cq_zones, [first, dupe])
+  change_zone(edit board, 2, 16)
+  expect board.entries() == [first, Entry { id: 2, contact: on(:m20, 16, 3, "DL1ABC", 500, 230) }]
+  expect board.status(2) == :dupe and board.score() == 6
+
+  bare = Contact { band: :m20, zone: 16, points: 3 }
+  _ = board.correct(2, bare)
+  expect board.get(2) == bare and board.status(2) == :counts
+  expect board.score() == 18 and board.points() == 6 and board.multipliers() == 3
+}
+
+test "changing any contact's zone changes nothing else in it" (
+  id: Int,
+  contact: Contact,
+  zone: Zone,
+) {
+  var board = Scoreboard.new(itu_zones)
+  board.add(id, contact)
+  change_zone(edit board, id, zone)
+  expect board.get(id)?.zone == zone
+
+  change_zone(edit board, id, contact.zone)
+  expect board.get(id) == contact
 }

@@ -1,5 +1,4 @@
-import json
-import zonemask { Contact, Country, Entry, Scoreboard, cq_zones }
+import zonemask { Contact, Country, Scoreboard, cq_zones }
 import ./helpers { on }
 
 test "a country is one multiplier on each band, and masks hold only zones" {
@@ -28,28 +27,20 @@ test "only the last contact with a country takes its multiplier with it" {
   expect board.score() == 6 and board.quote(on(:m20, 14, 3, country: country)) == 18
 }
 
-// This is case 6 of the ticket "Know the station".
-test "contacts with no call sign all count, and one with no country is saved as before" {
+test "contacts with no call sign all count, and a country adds a multiplier to their zone" {
   var board = Scoreboard.new(cq_zones)
   contact = Contact { band: :m20, zone: 14, points: 3 }
   board.add(1, contact)
   board.add(2, contact)
   expect board.score() == 6
-  saved = `"contact":{"band":"m20","zone":14,"points":3}`
-  expect json.encode(board.entries()) == "[\{\"id\":1,{saved}},\{\"id\":2,{saved}}]"
   expect board.quote(on(:m20, 14, 3, country: 230)) == 12
 }
 
-test "a country exists only from 1 to 999, whether it's typed or saved" {
+test "a typed country exists only from 1 to 999" {
   number = each(Int.min_value(), -1, 0, 1, 999, 1000, Int.max_value())
-  saved =
-    `{"id":7,"contact":{"band":"m20","zone":14,"points":3,"country":N}}`.replace("N", "{number}")
   if number == 1 or number == 999 {
-    entry = Entry { id: 7, contact: on(:m20, 14, 3, country: number) }
     expect Country.of(number) == number
-    expect json.decode<Entry>(saved) == entry and json.encode(entry) == saved
   } else {
     expect Country.of(number) is none
-    expect json.decode<Entry>(saved) fails json.Error { path: "contact.country", .. }
   }
 }

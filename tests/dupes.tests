@@ -74,7 +74,7 @@ test "case 4: a late entry takes over, and may lower the score" {
   expect board.score() == 50 and board.points() == 10 and board.multipliers() == 5
   expect board.summary(:m20) == Summary { contacts: 3, dupes: 2, points: 7, zones: 2, countries: 1 }
 
-  for order in every_order(json.decode<List<Entry>>(json.encode(board.entries()))) {
+  for order in every_order(json.decode_strict<List<Entry>>(json.encode(board.entries()))) {
     rebuilt = Scoreboard.replay(cq_zones, order)
     expect rebuilt.score() == 50 and dupes_in(rebuilt) == [2, 5]
   }
