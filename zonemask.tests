@@ -88,7 +88,7 @@ test "removing an entry twice doesn't cost its twin's zone" {
   expect board.has_worked(:m20, 14) and board.score() == 3
 }
 
-test "a miscopied zone is corrected under the same id" {
+test "a removed entry's id can be used again" {
   var board = Scoreboard.new(cq_zones)
   board.add(1, on(:m20, 14, 3))
   _ = board.remove(1)

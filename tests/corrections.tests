@@ -1,4 +1,4 @@
-// The numbered cases are those of the ticket "Correct an entry where it stands".
+// Correcting an entry where it stands.
 import json
 import zonemask { Contact, Entry, Scoreboard, Summary, Zone, cq_zones, itu_zones }
 import ./helpers { dupes_in, ids_of, on }
@@ -10,13 +10,13 @@ fn starting_log() -> Scoreboard {
   board.add(1, on(:m20, 14, 3, "DL1ABC", 100, 230))
   board.add(2, on(:m20, 15, 3, "F5XYZ", 200, 227))
   board.add(3, on(:m40, 25, 3, "JA1AAA", 300, 339))
-  board.add(4, Contact { band: :m20, zone: 5, points: 2 })
+  board.add(4, on(:m20, 5, 2))
   board
 }
 
 expect starting_log().score() == 77
 
-test "case 1: a zone is corrected, and the entry stays where it is" {
+test "a zone is corrected, and the entry stays where it is" {
   var board = starting_log()
   expect board.correct(2, on(:m20, 14, 3, "F5XYZ", 200, 227)) == on(:m20, 15, 3, "F5XYZ", 200, 227)
   expect board.needed(:m20).has(15)
@@ -24,7 +24,7 @@ test "case 1: a zone is corrected, and the entry stays where it is" {
   expect ids_of(board) == [1, 2, 3, 4]
 }
 
-test "case 2: a band is corrected" {
+test "a corrected band moves the contact to that band's mask and summary" {
   var board = starting_log()
   _ = board.correct(3, on(:m20, 25, 3, "JA1AAA", 300, 339))
   expect board.mask(:m40).wrap_to_i128() == 0
@@ -34,14 +34,14 @@ test "case 2: a band is corrected" {
   expect board.score() == 77
 }
 
-test "case 3: a call sign is corrected" {
+test "a corrected call sign is kept in capitals, and leaves the score as it was" {
   var board = starting_log()
   _ = board.correct(1, on(:m20, 14, 3, "dl1abd", 100, 230))
   expect board.get(1)?.call.map(call => "{call.sign}") == "DL1ABD"
   expect board.score() == 77
 }
 
-test "case 4: an entry gains a call sign and a country, and loses them again" {
+test "an entry gains a call sign and a country, and loses them again" {
   var board = starting_log()
   previous = board.correct(4, on(:m20, 5, 2, "W1AW", 400, 291)) else panic("it's in the log")
   expect board.has_worked_country(:m20, 291)
@@ -51,7 +51,7 @@ test "case 4: an entry gains a call sign and a country, and loses them again" {
   expect board.score() == 77 and saved(board) == saved(starting_log())
 }
 
-test "case 5: the same correction is made twice" {
+test "making the same correction again changes nothing" {
   var board = starting_log()
   one_point = on(:m20, 14, 1, "DL1ABC", 100, 230)
   _ = board.correct(1, one_point)
@@ -60,22 +60,33 @@ test "case 5: the same correction is made twice" {
   expect board.score() == 63
 }
 
-test "case 6: an entry that a removal moved keeps its new place" {
+test "an entry that a removal moved keeps its new place" {
   var board = starting_log()
   _ = board.remove(1)
   expect ids_of(board) == [4, 2, 3]
-  _ = board.correct(4, Contact { band: :m20, zone: 5, points: 3 })
+  _ = board.correct(4, on(:m20, 5, 3))
   expect ids_of(board) == [4, 2, 3]
   expect board.score() == 45 and board.points() == 9 and board.multipliers() == 5
 }
 
-test "case 7: no entry is made by correcting it, and a wrong zone is named first" {
+test "no entry is made by correcting it, and a wrong zone is named first" {
   var board = starting_log()
-  expect board.correct(9, Contact { band: :m20, zone: 14, points: 3 }) is none
-  expect board.correct(9, Contact { band: :m20, zone: 41, points: 3 }) fails :zone_outside_contest(
-    41
-  )
+  expect board.correct(9, on(:m20, 14, 3)) is none
+  expect board.correct(9, on(:m20, 41, 3)) fails :zone_outside_contest(41)
   expect board.get(9) is none and saved(board) == saved(starting_log()) and board.score() == 77
+}
+
+test "a correction takes away a zone that no other entry has, and undoing it brings that back" {
+  var board = Scoreboard.new(cq_zones)
+  board.add(1, on(:m20, 15, 3))
+  board.add(2, on(:m20, 14, 3))
+
+  previous = board.correct(1, on(:m20, 14, 3)) else panic("it's logged")
+  expect board.score() == 6
+  expect ids_of(board) == [1, 2]
+
+  _ = board.correct(1, previous)
+  expect board.score() == 12
 }
 
 test "a correction to a zone that the contest doesn't have leaves the entry as it was" {
@@ -144,7 +155,7 @@ test "changing a zone keeps the rest, and a correction erases what it leaves out
   expect board.entries() == [first, Entry { id: 2, contact: on(:m20, 16, 3, "DL1ABC", 500, 230) }]
   expect board.status(2) == :dupe and board.score() == 6
 
-  bare = Contact { band: :m20, zone: 16, points: 3 }
+  bare = on(:m20, 16, 3)
   _ = board.correct(2, bare)
   expect board.get(2) == bare and board.status(2) == :counts
   expect board.score() == 18 and board.points() == 6 and board.multipliers() == 3

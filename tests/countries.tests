@@ -1,3 +1,4 @@
+// Countries as multipliers.
 import zonemask { Contact, Country, Scoreboard, cq_zones }
 import ./helpers { on }
 

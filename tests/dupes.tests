@@ -1,4 +1,4 @@
-// The numbered cases are those of the ticket "Know the station".
+// Which of a station's entries counts, and what happens when another takes over.
 import json
 import zonemask { Band, Contact, Entry, Scoreboard, Summary, cq_zones }
 import ./helpers { dupes_in, on, sign_of }
@@ -17,19 +17,19 @@ const first_four: List<Contact> = [
 const miscopied_dupe = on(:m20, 15, 3, "dl1abc", 500, 230)
 const late_entry = on(:m20, 14, 1, "F5XYZ", 150, 230)
 
-fn after_case_1() -> Scoreboard {
+fn log_without_dupes() -> Scoreboard {
   var board = Scoreboard.new(cq_zones)
   for at, contact in first_four { board.add(at + 1, contact) }
   board
 }
 
-fn after_case_2() -> Scoreboard {
-  var board = after_case_1()
+fn log_with_a_dupe() -> Scoreboard {
+  var board = log_without_dupes()
   board.add(5, miscopied_dupe)
   board
 }
 
-test "case 1: a station counts on each band" {
+test "a station counts on each band" {
   var board = Scoreboard.new(cq_zones)
   for at, quote in [6, 12, 27, 27] {
     expect board.quote(first_four[at]) == quote
@@ -41,9 +41,9 @@ test "case 1: a station counts on each band" {
   expect board.summary(:m15) == Summary { contacts: 0, dupes: 0, points: 0, zones: 0, countries: 0 }
 }
 
-test "case 2: a dupe is logged, and earns nothing" {
-  expect after_case_1().quote(miscopied_dupe) == 0
-  board = after_case_2()
+test "a dupe is logged, and earns nothing" {
+  expect log_without_dupes().quote(miscopied_dupe) == 0
+  board = log_with_a_dupe()
   expect board.status(5) == :dupe and board.status(1) == :counts and board.status(6) is none
   expect board.get(5)?.call.map(call => "{call.sign}") == "DL1ABC"
   expect board.counting_entry(:m20, sign_of("DL1ABC")) == Entry { id: 1, contact: first_four[0] }
@@ -53,8 +53,8 @@ test "case 2: a dupe is logged, and earns nothing" {
   expect board.quote(on(:m20, 14, 3, "DL1ABC/P", 600, 230)) == 18
 }
 
-test "case 3: a dupe takes over when the one that counts is removed" {
-  var board = after_case_2()
+test "a dupe takes over when the one that counts is removed" {
+  var board = log_with_a_dupe()
   _ = board.remove(1)
   expect board.status(5) == :counts and board.status(1) is none
   expect board.has_worked(:m20, 14) and board.has_worked(:m20, 15)
@@ -66,8 +66,8 @@ test "case 3: a dupe takes over when the one that counts is removed" {
   expect board.score() == 45 and board.points() == 9 and board.multipliers() == 5
 }
 
-test "case 4: a late entry takes over, and may lower the score" {
-  var board = after_case_2()
+test "a late entry takes over, and may lower the score" {
+  var board = log_with_a_dupe()
   expect board.quote(late_entry) == -22
   board.add(6, late_entry)
   expect board.status(2) == :dupe and not board.has_worked_country(:m20, 227)
@@ -83,7 +83,7 @@ test "case 4: a late entry takes over, and may lower the score" {
   expect board.score() == 72 and dupes_in(board) == [5]
 }
 
-test "case 5: a tie goes by points, zone, country and id" {
+test "a tie goes by points, zone, country and id" {
   tied: List<Entry> = [
     Entry { id: 1, contact: on(:m15, 4, 2, "K1A", 60, 1) },
     Entry { id: 2, contact: on(:m15, 5, 3, "K1A", 60, 1) },
@@ -104,8 +104,8 @@ test "case 5: a tie goes by points, zone, country and id" {
   }
 }
 
-test "case 7: a dupe or a late entry that's refused changes nothing" {
-  var board = after_case_1()
+test "a dupe or a late entry that's refused changes nothing" {
+  var board = log_without_dupes()
   outside = on(:m20, 41, 3, "DL1ABC", 500, 230)
   expect board.quote(outside) fails :zone_outside_contest(41)
   expect board.add(5, outside) fails :zone_outside_contest(41)

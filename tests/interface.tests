@@ -46,19 +46,6 @@ test "the correction in README.md gives the answers that it shows" {
   expect board.get(2) == logged
 }
 
-test "a correction takes away a zone that no other entry has, and undoing it brings that back" {
-  var board = Scoreboard.new(cq_zones)
-  board.add(1, Contact { band: :m20, zone: 15, points: 3 })
-  board.add(2, Contact { band: :m20, zone: 14, points: 3 })
-
-  previous = board.correct(1, Contact { band: :m20, zone: 14, points: 3 }) else panic("it's logged")
-  expect board.score() == 6
-  expect "{board.entries().map(entry => entry.id)}" == "[1, 2]"
-
-  _ = board.correct(1, previous)
-  expect board.score() == 12
-}
-
 test "a typed zone exists only from 1 to 90" {
   number = each(Int.min_value(), -1, 0, 1, 90, 91, 128, Int.max_value())
   expect (Zone.of(number) is not none) == (number == 1 or number == 90)
