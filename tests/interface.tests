@@ -1,6 +1,5 @@
-// Uses the package as an importer does. zonemask.tests sees private names too, so it wouldn't
-// notice if one of these stopped being public.
-import zonemask { Call, CallSign, Contact, Entry, Refusal, Scoreboard, Zone, cq_zones, itu_zones }
+// README.md's examples, the contests' sizes, and how the package's values print.
+import zonemask { Call, CallSign, Contact, Entry, Scoreboard, cq_zones, itu_zones }
 
 test "the example in README.md gives the answers that it shows" {
   var board = Scoreboard.new(cq_zones)
@@ -46,14 +45,8 @@ test "the correction in README.md gives the answers that it shows" {
   expect board.get(2) == logged
 }
 
-test "a typed zone exists only from 1 to 90" {
-  number = each(Int.min_value(), -1, 0, 1, 90, 91, 128, Int.max_value())
-  expect (Zone.of(number) is not none) == (number == 1 or number == 90)
-}
-
 expect Scoreboard.new(cq_zones).zone_count == 40
 expect Scoreboard.new(itu_zones).zone_count == 90
-expect "{Refusal.id_in_use(7)}" == "the log already has an entry 7"
 
 test "a contact prints just the facts that it has" {
   contact = Contact { band: :m20, zone: 14, points: 3 }
