@@ -1,7 +1,7 @@
 // Correcting an entry where it stands.
 import json
 import zonemask { Contact, Entry, Scoreboard, Summary, Zone, cq_zones, itu_zones }
-import ./helpers { dupes_in, ids_of, on }
+import ./helpers { dupes_in, ids_of, on, sign_of }
 
 fn saved(board: Scoreboard) -> Text { json.encode(board.entries()) }
 
@@ -139,6 +139,42 @@ test "a dupe that was corrected takes over as it's now written" {
   _ = board.remove(1)
   expect board.status(5) == :counts and board.score() == 10 * 7
   expect board.has_worked(:m20, 19) and not board.has_worked(:m20, 16)
+}
+
+fn station_with_a_dupe() -> Scoreboard {
+  var board = Scoreboard.new(cq_zones)
+  board.add(1, on(:m20, 14, 3, "DL1ABC", 100, 230))
+  board.add(2, on(:m20, 15, 2, "DL1ABC", 200, 230))
+  board
+}
+
+test "a dupe that's corrected to another band counts there" {
+  var board = station_with_a_dupe()
+  logged = board.get(2) else panic("it's logged")
+  _ = board.correct(2, Contact { ..logged, band: :m40 })
+  expect board.summary(:m20) == Summary { contacts: 1, dupes: 0, points: 3, zones: 1, countries: 1 }
+  expect board.summary(:m40) == Summary { contacts: 1, dupes: 0, points: 2, zones: 1, countries: 1 }
+  expect board.score() == 20
+}
+
+test "an entry that loses its call sign still counts, and its dupe takes over the station" {
+  var board = station_with_a_dupe()
+  logged = board.get(1) else panic("it's logged")
+  _ = board.correct(1, Contact { ..logged, call: none })
+  expect board.status(1) == :counts and board.status(2) == :counts
+  expect board.counting_entry(:m20, sign_of("DL1ABC"))?.id == 2
+  expect board.summary(:m20) == Summary { contacts: 2, dupes: 0, points: 5, zones: 2, countries: 1 }
+  expect board.score() == 15
+}
+
+test "in a contest of one zone, a corrected band changes where that zone is needed" {
+  var board = Scoreboard.new(1)
+  board.add(1, on(:m20, 1, 2, "K1A", 10, 291))
+  expect board.needed(:m20).is_empty() and board.needed(:m40) == [1]
+  expect board.correct(1, on(:m40, 2, 2, "K1A", 10, 291)) fails :zone_outside_contest(2)
+
+  _ = board.correct(1, on(:m40, 1, 2, "K1A", 10, 291))
+  expect board.needed(:m20) == [1] and board.needed(:m40).is_empty() and board.score() == 4
 }
 
 // Changes an entry's zone as README.md shows.

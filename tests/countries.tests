@@ -37,6 +37,13 @@ test "contacts with no call sign all count, and a country adds a multiplier to t
   expect board.quote(on(:m20, 14, 3, country: 230)) == 12
 }
 
+test "a contact with no points brings its zone and its country" {
+  var board = Scoreboard.new(cq_zones)
+  board.add(1, on(:m20, 14, 0, "DL1ABC", 100, 230))
+  expect board.multipliers() == 2 and board.score() == 0
+  expect board.quote(on(:m40, 5, 2, "K1A", 200, 291)) == 8
+}
+
 test "a typed country exists only from 1 to 999" {
   number = each(Int.min_value(), -1, 0, 1, 999, 1000, Int.max_value())
   if number == 1 or number == 999 {

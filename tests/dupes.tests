@@ -1,7 +1,7 @@
 // Which of a station's entries counts, and what happens when another takes over.
 import json
-import zonemask { Band, Contact, Entry, Scoreboard, Summary, cq_zones }
-import ./helpers { dupes_in, on, sign_of }
+import zonemask { Band, Contact, Entry, Scoreboard, Summary, cq_zones, itu_zones }
+import ./helpers { dupes_in, ids_of, on, sign_of }
 
 fn counting_id(board: Scoreboard, band: Band, sign: Str) -> Int? {
   board.counting_entry(band, sign_of(sign))?.id
@@ -83,6 +83,20 @@ test "a late entry takes over, and may lower the score" {
   expect board.score() == 72 and dupes_in(board) == [5]
 }
 
+test "a removal may raise the score, and logging the contact again lowers it as quoted" {
+  var board = Scoreboard.new(cq_zones)
+  earliest = on(:m20, 14, 1, "DL1ABC", 100, 230)
+  board.add(1, earliest)
+  board.add(2, on(:m20, 15, 3, "DL1ABC", 200, 230))
+  expect board.score() == 2
+
+  _ = board.remove(1)
+  expect board.score() == 6 and board.quote(earliest) == -4
+
+  board.add(1, earliest)
+  expect board.score() == 2 and ids_of(board) == [2, 1]
+}
+
 test "a tie goes by points, zone, country and id" {
   tied: List<Entry> = [
     Entry { id: 1, contact: on(:m15, 4, 2, "K1A", 60, 1) },
@@ -111,6 +125,22 @@ test "a dupe or a late entry that's refused changes nothing" {
   expect board.add(5, outside) fails :zone_outside_contest(41)
   expect board.add(3, late_entry) fails :id_in_use(3)
   expect counting_id(board, :m20, "F5XYZ") == 2 and board.score() == 72
+}
+
+test "a dupe's zone has to be the contest's, and is worked only once the dupe takes over" {
+  saved = json.encode([
+    Entry { id: 1, contact: on(:m20, 14, 3, "DL1ABC", 100, 230) },
+    Entry { id: 2, contact: on(:m20, 41, 3, "DL1ABC", 500, 230) },
+  ])
+
+  log = json.decode_strict<List<Entry>>(saved)
+  expect Scoreboard.replay(cq_zones, log) fails :zone_outside_contest(41)
+
+  var board = Scoreboard.replay(itu_zones, log)
+  expect board.score() == 6 and not board.has_worked(:m20, 41)
+
+  _ = board.remove(1)
+  expect board.mask(:m20).wrap_to_i128() == 1 << 40
 }
 
 fn every_order(log: [Entry]) -> List<List<Entry>> {
