@@ -1,8 +1,9 @@
 // Lemmas about how the contacts that count change with the log. None of this is compiled.
 import ./band { Band }
+import ./contact { Contact, Entry }
 import ./scoring {
-  Contact, Entry, are_rivals, comes_first, contacts_in, contacts_on, counting, dupes_on, is_dupe,
-  is_worked, less_one,
+  are_rivals, comes_first, contacts_in, contacts_on, counting, dupes_on, is_dupe, is_worked,
+  less_one,
 }
 
 pub spec fn has_distinct_ids(log: [Entry]) -> Bool {

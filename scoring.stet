@@ -1,47 +1,9 @@
-// A contact, and what a list of contacts scores.
-import json { Json }
+// The scoring rules that the claims refer to. They know nothing of masks or running totals, and are
+// never compiled.
 import ./band { Band, band_count }
 import ./call_sign { CallSign }
-import ./mask { Zone, all_zones, max_zones }
-
-pub const max_country = 999
-
-// A country's number, which the caller looks up.
-pub type Country = Int where 1 <= it <= max_country
-
-// Who was worked, and when. The time can be in any unit, such as seconds since 1970.
-pub data Call { sign: CallSign, time: Int }
-
-// Each contest has its own table of points, so the caller works them out.
-pub data Contact {
-  band: Band,
-  zone: Zone,
-  points: u32,
-  call: Call? = none,
-  country: Country? = none,
-}
-
-// A record with optional fields can't be printed by default, and callers print contacts.
-pub Contact is Shown {
-  fn text(self) -> LogLine {
-    head: LogLine = "Contact \{ band: {@band}, zone: {@zone}, points: {@points}"
-    with_call: LogLine = if @call is some(call) { "{head}, call: {call}" } else { head }
-    if @country is some(country) { "{with_call}, country: {country} }" } else { "{with_call} }" }
-  }
-}
-
-// A contact under its id, as it's kept in a saved log.
-pub data Entry { id: Int, contact: Contact }
-
-pub Entry is Shown {
-  fn text(self) -> LogLine { "Entry \{ id: {@id}, contact: {@contact} }" }
-}
-
-pub Contact is Json
-pub Entry is Json
-
-// These are the scoring rules that the claims refer to. They know nothing of masks or running
-// totals, and are never compiled.
+import ./contact { Contact, Entry, max_country }
+import ./mask { all_zones, max_zones }
 
 pub spec fn is_with(contact: Contact, band: Band, sign: CallSign) -> Bool {
   contact.band == band and contact.call is some(call) and call.sign == sign

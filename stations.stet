@@ -1,8 +1,9 @@
 // The entries that have call signs, by band and station.
 import ./band { Band }
 import ./call_sign { CallSign }
+import ./contact { Contact, Entry }
 import ./ranking { Ranking }
-import ./scoring { Contact, Entry, comes_first, is_with }
+import ./scoring { comes_first, is_with }
 
 pub type Stations { rankings: Map<(Band, CallSign), Ranking> }
   claim every station, ranking in @rankings {

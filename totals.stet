@@ -1,9 +1,10 @@
 // Running totals of a set of contacts, from which the masks and the score are read.
 import ./band { Band, band_count }
+import ./contact { Contact, Country }
 import ./mask { Mask, Zone, max_zones }
 import ./scoring {
-  Contact, Country, contacts_in, contacts_on, contacts_with, countries_worked, has_new_country,
-  is_worked, less_one, multipliers_of, points_of, points_on, score_of, zones_worked,
+  contacts_in, contacts_on, contacts_with, countries_worked, has_new_country, is_worked, less_one,
+  multipliers_of, points_of, points_on, score_of, zones_worked,
 }
 
 // A Map holds fewer entries than this, so no log has more contacts.

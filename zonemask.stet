@@ -11,6 +11,7 @@ must terminate
 import u128 { U128 }
 import ./band as bands { band_count }
 import ./call_sign
+import ./contact
 import ./dupes { has_distinct_ids, is_first_rival }
 import ./scoring {
   band_multipliers, comes_first, contacts_in, contacts_on, counting, countries_worked, dupes_on,
@@ -25,10 +26,10 @@ import ./totals { Totals, max_contacts }
 pub type Band = bands.Band
 pub type Zone = masks.Zone
 pub type CallSign = call_sign.CallSign
-pub type Call = scoring.Call
-pub type Country = scoring.Country
-pub type Contact = scoring.Contact
-pub type Entry = scoring.Entry
+pub type Call = contact.Call
+pub type Country = contact.Country
+pub type Contact = contact.Contact
+pub type Entry = contact.Entry
 
 // The numbers of zones in the two usual maps.
 pub const cq_zones = 40
