@@ -7,8 +7,8 @@ must be proved
 must not panic
 
 import json
-import ./dupes
-import ./scoring { is_dupe }
+import ./dupes { counting, dupes_on, is_dupe }
+import ./scoring
 import ./zonemask { Band, Contact, Country, Entry, Scoreboard, Summary, Zone, is_valid_log }
 
 // A quote is the difference between the scores before and after logging the contact, and logging it
@@ -120,10 +120,7 @@ pub fn removal_costs_its_quote(take board: Scoreboard, id: Int) -> Bool {
   removed = board.remove(id) else return board.score() == before
   spec entry = Entry { id, contact: removed }
   proof dupes.counting_ignores_order(board.log() + [entry], log)
-  proof scoring.scoring_ignores_order(
-    scoring.counting(board.log() + [entry]),
-    scoring.counting(log),
-  )
+  proof scoring.scoring_ignores_order(counting(board.log() + [entry]), counting(log))
   prove is_dupe(board.log() + [entry], entry) == is_dupe(board.log(), entry)
   was_taken_over = counted and is_station_worked(board, removed)
   before - board.score() == board.quote(removed) and (board.score() <= before or was_taken_over)
@@ -144,8 +141,8 @@ pub fn history_is_ignored(a: Scoreboard, b: Scoreboard, id: Int, band: Band) -> 
 }
 
 // This and the next two rules are said in terms of the calls alone, so that they don't share a
-// mistake in scoring.stet. Of any entry and the one that counts for its station, that one is no
-// later, and the other is a dupe. An entry with no call sign counts.
+// mistake in dupes.stet or scoring.stet. Of any entry and the one that counts for its station, that
+// one is no later, and the other is a dupe. An entry with no call sign counts.
 pub fn a_station_counts_once(board: Scoreboard, id: Int) -> Bool {
   claim result
 
@@ -240,5 +237,5 @@ proof fn same_log_same_dupes(a: Scoreboard, b: Scoreboard, id: Int, band: Band) 
   }
 
   prove a.get(id) == b.get(id)
-  prove scoring.dupes_on(a.log(), band) == scoring.dupes_on(b.log(), band)
+  prove dupes_on(a.log(), band) == dupes_on(b.log(), band)
 }

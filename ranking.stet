@@ -1,6 +1,6 @@
 // The entries for one station on one band, of which the first is the one that counts.
 import ./contact { Entry }
-import ./scoring { comes_first }
+import ./dupes { comes_first }
 
 // Says whether a counts in preference to b, if they're for the same station on the same band.
 pub fn outranks(a: Entry, b: Entry) -> Bool {

@@ -2,8 +2,8 @@
 import ./band { Band }
 import ./call_sign { CallSign }
 import ./contact { Contact, Entry }
+import ./dupes { comes_first, is_with }
 import ./ranking { Ranking }
-import ./scoring { comes_first, is_with }
 
 pub type Stations { rankings: Map<(Band, CallSign), Ranking> }
   claim every station, ranking in @rankings {

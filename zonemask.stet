@@ -12,11 +12,12 @@ import u128 { U128 }
 import ./band as bands { band_count }
 import ./call_sign
 import ./contact
-import ./dupes { has_distinct_ids, is_first_rival }
+import ./dupes {
+  comes_first, counting, dupes_on, has_distinct_ids, is_dupe, is_first_rival, is_with, takes_over,
+}
 import ./scoring {
-  band_multipliers, comes_first, contacts_in, contacts_on, counting, countries_worked, dupes_on,
-  is_country_worked, is_dupe, is_with, is_worked, less_one, multipliers_of, points_of, points_on,
-  score_of, takes_over, zones_worked,
+  band_multipliers, contacts_in, contacts_on, countries_worked, is_country_worked, is_worked,
+  less_one, multipliers_of, points_of, points_on, score_of, zones_worked,
 }
 import ./mask as masks
 import ./ranking { outranks }
