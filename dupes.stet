@@ -12,7 +12,7 @@ pub spec fn is_with(contact: Contact, band: Band, sign: CallSign) -> Bool {
 }
 
 // Both have the same call sign, and are on the same band.
-pub spec fn are_rivals(a: Contact, b: Contact) -> Bool {
+pub spec fn are_same_station(a: Contact, b: Contact) -> Bool {
   b.call is some(call) and is_with(a, b.band, call.sign)
 }
 
@@ -33,7 +33,7 @@ pub spec fn comes_first(a: Entry, b: Entry) -> Bool {
 pub spec fn is_dupe(log: [Entry], entry: Entry) -> Bool {
   opaque
   any other in log {
-    are_rivals(other.contact, entry.contact) and comes_first(other, entry)
+    are_same_station(other.contact, entry.contact) and comes_first(other, entry)
   }
 }
 
@@ -52,19 +52,20 @@ pub spec fn dupes_on(log: [Entry], band: Band) -> Int {
 
 // Logging this entry would turn one that counts into a dupe.
 pub spec fn takes_over(log: [Entry], entry: Entry) -> Bool {
-  not is_dupe(log, entry) and any other in log { are_rivals(other.contact, entry.contact) }
+  not is_dupe(log, entry) and any other in log { are_same_station(other.contact, entry.contact) }
 }
 
-// `rival` is the entry that counts for the contact's station, or none if the log has no such entry.
-pub spec fn is_first_rival(log: [Entry], contact: Contact, rival: Entry?) -> Bool {
+// A contact's *rival* is the entry that counts for its station on its band, or none if the log has
+// no such entry. So an entry that counts is its own contact's rival, if it has a call sign.
+pub spec fn is_rival_of(log: [Entry], contact: Contact, rival: Entry?) -> Bool {
   opaque
 
   claim if result and rival is some(first) { first.contact.band == contact.band }
 
   if rival is some(first) {
-    log.has(first) and are_rivals(first.contact, contact) and not is_dupe(log, first)
+    log.has(first) and are_same_station(first.contact, contact) and not is_dupe(log, first)
   } else {
-    every other in log { not are_rivals(other.contact, contact) }
+    every other in log { not are_same_station(other.contact, contact) }
   }
 }
 

@@ -34,7 +34,7 @@ pub fn order_is_ignored(zone_count: Zone, log: [Entry], shuffled: [Entry], band:
 
   first = Scoreboard.replay(zone_count, log)
   second = Scoreboard.replay(zone_count, shuffled)
-  proof same_log_same_result(first, second, band)
+  proof same_log_same_mask_and_score(first, second, band)
   first.mask(band) == second.mask(band) and first.score() == second.score()
 }
 
@@ -65,7 +65,7 @@ pub fn remove_undoes_add(board: Scoreboard, id: Int, contact: Contact, band: Ban
   var changed = copy board
   changed.add(id, contact)
   removed = changed.remove(id)
-  proof same_log_same_result(board, changed, band)
+  proof same_log_same_mask_and_score(board, changed, band)
   removed == contact
     and changed.entries() == board.entries()
     and changed.mask(band) == board.mask(band)
@@ -99,8 +99,8 @@ pub fn correction_is_undone(
   previous = changed.correct(id, contact) else return false
   undone = changed.correct(id, previous)
   prove changed.log() == board.log()
-  proof same_log_same_result(board, changed, band)
-  proof same_log_same_dupes(board, changed, other, band)
+  proof same_log_same_mask_and_score(board, changed, band)
+  proof same_log_same_status_and_summary(board, changed, other, band)
   undone == contact
     and changed.entries() == board.entries()
     and changed.status(other) == board.status(other)
@@ -132,8 +132,8 @@ pub fn history_is_ignored(a: Scoreboard, b: Scoreboard, id: Int, band: Band) -> 
   proved require is_permutation(a.entries(), b.entries())
   claim result
 
-  proof same_log_same_result(a, b, band)
-  proof same_log_same_dupes(a, b, id, band)
+  proof same_log_same_mask_and_score(a, b, band)
+  proof same_log_same_status_and_summary(a, b, id, band)
   a.status(id) == b.status(id)
     and a.mask(band) == b.mask(band)
     and a.summary(band) == b.summary(band)
@@ -181,7 +181,7 @@ pub fn a_dupe_earns_nothing(
 }
 
 // No zone or country is counted twice, and none is credited to the wrong band.
-pub fn only_a_new_zone_counts(
+pub fn only_a_new_zone_or_country_counts(
   board: Scoreboard,
   id: Int,
   contact: Contact,
@@ -212,7 +212,7 @@ pub fn is_station_worked(board: Scoreboard, contact: Contact) -> Bool {
   contact.call is some(call) and board.counting_entry(contact.band, call.sign) is not none
 }
 
-proof fn same_log_same_result(a: Scoreboard, b: Scoreboard, band: Band) {
+proof fn same_log_same_mask_and_score(a: Scoreboard, b: Scoreboard, band: Band) {
   require is_permutation(a.log(), b.log())
   claim a.mask(band) == b.mask(band) and a.score() == b.score()
 
@@ -220,7 +220,7 @@ proof fn same_log_same_result(a: Scoreboard, b: Scoreboard, band: Band) {
   scoring.scoring_ignores_order(a.counted(), b.counted())
 }
 
-proof fn same_log_same_dupes(a: Scoreboard, b: Scoreboard, id: Int, band: Band) {
+proof fn same_log_same_status_and_summary(a: Scoreboard, b: Scoreboard, id: Int, band: Band) {
   // A proof's Ints have no limits, and importers can only assume this if it states the code's.
   require Int.min_value() <= id <= Int.max_value()
   require is_permutation(a.log(), b.log())

@@ -16,7 +16,7 @@ test "each rule holds of a real log" {
   expect order_is_ignored(90, log, log.reversed(), band)
   expect replay_rebuilds(board, band) and saved_log_reads_back(log)
   expect remove_undoes_add(board, 4, contact, band)
-  expect only_a_new_zone_counts(board, 4, contact, :m40, 14, 230)
+  expect only_a_new_zone_or_country_counts(board, 4, contact, :m40, 14, 230)
   for id in 1..=4 { expect removal_costs_its_quote(board, id) }
   for id in 1..=4 { expect correction_moves_nothing(board, id, contact) }
   for id in 1..=3 { expect correction_is_undone(board, id, contact, 1, band) }

@@ -19,7 +19,7 @@ pub fn Stations.new() -> Stations {
 }
 
 // Returns the entry that counts for a call sign on a band.
-pub fn Stations.first(self, band: Band, sign: CallSign) -> Entry? {
+pub fn Stations.counting_entry(self, band: Band, sign: CallSign) -> Entry? {
   claim if result is some(first) { @has(first) and is_with(first.contact, band, sign) }
   claim every entry: Entry {
     if @has(entry) and is_with(entry.contact, band, sign) {
@@ -30,9 +30,9 @@ pub fn Stations.first(self, band: Band, sign: CallSign) -> Entry? {
   (try @rankings.get((band, sign))).first
 }
 
-// Returns the entry that counts for a contact's station, if the contact has a call sign.
-pub fn Stations.first_for(self, contact: Contact) -> Entry? {
-  @first(contact.band, (try contact.call).sign)
+// Returns a contact's rival, which is the `counting_entry` for its own band and call sign.
+pub fn Stations.rival_of(self, contact: Contact) -> Entry? {
+  @counting_entry(contact.band, (try contact.call).sign)
 }
 
 // This and `remove` ignore an entry with no call sign.

@@ -13,7 +13,7 @@ import ./band as bands { band_count }
 import ./call_sign
 import ./contact
 import ./dupes {
-  comes_first, counting, dupes_on, has_distinct_ids, is_dupe, is_first_rival, is_with, takes_over,
+  comes_first, counting, dupes_on, has_distinct_ids, is_dupe, is_rival_of, is_with, takes_over,
 }
 import ./scoring {
   band_multipliers, contacts_in, contacts_on, countries_worked, is_country_worked, is_worked,
@@ -221,8 +221,8 @@ pub fn Scoreboard.remove(edit self, id: Int) -> Contact? {
   proof step_ignores_order(@stations, @totals, (old self).log(), log + [entry])
   @entry_counts[Int(contact.band)] -= 1
   count_out(edit @stations, edit @totals, entry, proof_only(log))
-  spec rival = @stations.first_for(contact)
-  proof first_is_found(@stations, @contacts, contact)
+  spec rival = @stations.rival_of(contact)
+  proof rival_is_found(@stations, @contacts, contact)
   proof dupes.one_less_entry((old self).log(), entry, log, rival)
   proof dupes.rival_is_worked(log, contact, rival)
   contact
@@ -287,9 +287,9 @@ pub fn Scoreboard.status(self, id: Int) -> Status? {
   claim if @get(id) is some(contact) { (result == :dupe) == is_dupe(@log(), Entry { id, contact }) }
 
   contact = try @get(id)
-  proof first_is_found(@stations, @contacts, contact)
+  proof rival_is_found(@stations, @contacts, contact)
   proof log_matches_map(@contacts)
-  if @stations.first_for(contact) is some(first) and first.id != id { :dupe } else { :counts }
+  if @stations.rival_of(contact) is some(rival) and rival.id != id { :dupe } else { :counts }
 }
 
 // Returns the entry that counts for a call sign on a band, or none if it hasn't been worked there.
@@ -302,7 +302,7 @@ pub fn Scoreboard.counting_entry(self, band: Band, sign: CallSign) -> Entry? {
   }
 
   proof log_matches_map(@contacts)
-  @stations.first(band, sign)
+  @stations.counting_entry(band, sign)
 }
 
 pub fn Scoreboard.has_worked(self, band: Band, zone: Zone) -> Bool {
@@ -409,17 +409,17 @@ pub fn Scoreboard.quote(self, contact: Contact) -> i128 fails Refusal {
   claim never allocates
 
   @check_zone(contact.zone)
-  proof first_is_found(@stations, @contacts, contact)
+  proof rival_is_found(@stations, @contacts, contact)
   proof log_matches_map(@contacts)
   prove every id: Int {
     if @get(id) is none {
-      quote_is_right(@totals.counted, @log(), Entry { id, contact }, @stations.first_for(contact))
+      quote_is_right(@totals.counted, @log(), Entry { id, contact }, @stations.rival_of(contact))
     }
   } by {
-    quote_by_case(@totals.counted, @log(), Entry { id, contact }, @stations.first_for(contact))
+    quote_by_case(@totals.counted, @log(), Entry { id, contact }, @stations.rival_of(contact))
   }
 
-  rival = @stations.first_for(contact) else return @totals.quote(contact)
+  rival = @stations.rival_of(contact) else return @totals.quote(contact)
 
   // If only their ids could part them, the two contacts are equal, so it's 0 whichever counts.
   if not outranks(Entry { id: rival.id, contact }, rival) { return 0 }
@@ -441,8 +441,8 @@ fn count_in(
   proved require is_in_step(stations, totals, rest), has_room_for(rest, entry)
   claim is_in_step(stations, totals, rest + [entry])
 
-  rival = stations.first_for(entry.contact)
-  proof first_is_in_log(stations, rest, entry.contact)
+  rival = stations.rival_of(entry.contact)
+  proof rival_is_in_log(stations, rest, entry.contact)
   proof dupes.one_more_entry(rest, entry, rival)
   stations.add(entry)
   if rival is some(other) {
@@ -465,8 +465,8 @@ fn count_out(
   claim is_in_step(stations, totals, rest)
 
   stations.remove(entry)
-  rival = stations.first_for(entry.contact)
-  proof first_is_in_log(stations, rest, entry.contact)
+  rival = stations.rival_of(entry.contact)
+  proof rival_is_in_log(stations, rest, entry.contact)
   proof dupes.counted_after_removal(totals.counted, rest + [entry], entry, rest, rival)
   if rival is some(other) and outranks(other, entry) { return }
 
@@ -490,8 +490,9 @@ pub spec fn Scoreboard.logged(self) -> List<Contact> { @contacts.values() }
 // The ids of those contacts, in the same order.
 pub spec fn Scoreboard.ids(self) -> List<Int> { @contacts.keys() }
 
-// The entry that counts for a contact's station on its band.
-pub spec fn Scoreboard.rival_of(self, contact: Contact) -> Entry? { @stations.first_for(contact) }
+// A contact's rival is what `counting_entry` returns for its band and call sign. A contact with no
+// call sign has none.
+pub spec fn Scoreboard.rival_of(self, contact: Contact) -> Entry? { @stations.rival_of(contact) }
 
 // Every zone is one of the contest's, and no two entries have the same id.
 pub spec fn is_valid_log(zone_count: Zone, entries: [Entry]) -> Bool {
@@ -539,9 +540,9 @@ proof fn step_ignores_order(stations: Stations, totals: Totals, a: [Entry], b: [
   dupes.counting_ignores_order(a, b)
 }
 
-proof fn first_is_in_log(stations: Stations, log: [Entry], contact: Contact) {
+proof fn rival_is_in_log(stations: Stations, log: [Entry], contact: Contact) {
   require is_index_of_log(stations, log)
-  claim is_first_rival(log, contact, stations.first_for(contact))
+  claim is_rival_of(log, contact, stations.rival_of(contact))
 }
 
 proof fn log_matches_map(contacts: Map<Int, Contact>) {
@@ -550,9 +551,9 @@ proof fn log_matches_map(contacts: Map<Int, Contact>) {
   claim every id, contact in contacts { entries_in(contacts).has(Entry { id, contact }) }
 }
 
-proof fn first_is_found(stations: Stations, contacts: Map<Int, Contact>, contact: Contact) {
+proof fn rival_is_found(stations: Stations, contacts: Map<Int, Contact>, contact: Contact) {
   require is_index_of(stations, contacts)
-  claim is_first_rival(entries_in(contacts), contact, stations.first_for(contact))
+  claim is_rival_of(entries_in(contacts), contact, stations.rival_of(contact))
 }
 
 // What logging an entry would score, in each of the cases that `quote` tells apart.
@@ -575,7 +576,7 @@ spec fn quote_is_right(counted: [Contact], log: [Entry], entry: Entry, rival: En
 
 proof fn quote_by_case(counted: [Contact], log: [Entry], entry: Entry, rival: Entry?) {
   require has_distinct_ids(log), every other in log { other.id != entry.id }
-  require is_first_rival(log, entry.contact, rival), is_permutation(counted, counting(log))
+  require is_rival_of(log, entry.contact, rival), is_permutation(counted, counting(log))
   claim quote_is_right(counted, log, entry, rival)
 
   dupes.one_more_entry(log, entry, rival)

@@ -6,7 +6,7 @@ part of dupes
 // one.
 pub proof fn one_more_entry(log: [Entry], entry: Entry, rival: Entry?) {
   require has_distinct_ids(log), every other in log { other.id != entry.id }
-  require is_first_rival(log, entry.contact, rival)
+  require is_rival_of(log, entry.contact, rival)
 
   spec after = counting(log + [entry])
 
@@ -44,7 +44,7 @@ pub proof fn counted_after_removal(
 ) {
   require is_permutation(log + [entry], before), is_permutation(counted, counting(before))
   require has_distinct_ids(log), every other in log { other.id != entry.id }
-  require is_first_rival(log, entry.contact, rival)
+  require is_rival_of(log, entry.contact, rival)
   claim is_dupe(before, entry) == (rival is some(first) and comes_first(first, entry))
   claim if is_dupe(before, entry) {
     is_permutation(counted, counting(log))
@@ -68,7 +68,7 @@ pub proof fn counted_after_removal(
 pub proof fn one_less_entry(before: [Entry], entry: Entry, log: [Entry], rival: Entry?) {
   require is_permutation(log + [entry], before)
   require has_distinct_ids(log), every other in log { other.id != entry.id }
-  require is_first_rival(log, entry.contact, rival)
+  require is_rival_of(log, entry.contact, rival)
   claim every band: Band {
     every zone: Int {
       contacts_in(counting(log), band, zone)
@@ -105,7 +105,7 @@ pub proof fn one_entry_apart(log: [Entry], at: Int) {
 
 proof fn dupes_after(log: [Entry], entry: Entry, rival: Entry?) {
   require has_distinct_ids(log), every other in log { other.id != entry.id }
-  require is_first_rival(log, entry.contact, rival)
+  require is_rival_of(log, entry.contact, rival)
   claim is_dupe(log, entry) == (rival is some(first) and comes_first(first, entry))
   claim is_dupe(log + [entry], entry) == is_dupe(log, entry)
   claim every other in log {
@@ -174,6 +174,6 @@ proof fn part_adds_up(log: [Entry], some_of: [Entry], band: Band) {
 }
 
 pub proof fn rival_is_worked(log: [Entry], contact: Contact, rival: Entry?) {
-  require is_first_rival(log, contact, rival)
+  require is_rival_of(log, contact, rival)
   claim if rival is some(next) { is_worked(counting(log), contact.band, next.contact.zone) }
 }
