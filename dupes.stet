@@ -75,3 +75,8 @@ pub spec fn has_distinct_ids(log: [Entry]) -> Bool {
     every j in 0..i { log[i].id != log[j].id }
   }
 }
+
+// The log's ids are distinct, and would still be with this entry in it.
+pub spec fn has_room_for(log: [Entry], entry: Entry) -> Bool {
+  has_distinct_ids(log) and every other in log { other.id != entry.id }
+}

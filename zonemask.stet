@@ -13,7 +13,8 @@ import ./band as bands { band_count }
 import ./call_sign
 import ./contact
 import ./dupes {
-  comes_first, counting, dupes_on, has_distinct_ids, is_dupe, is_rival_of, is_with, takes_over,
+  comes_first, counting, dupes_on, has_distinct_ids, has_room_for, is_dupe, is_rival_of, is_with,
+  takes_over,
 }
 import ./scoring {
   band_multipliers, contacts_in, contacts_on, countries_worked, is_country_worked, is_worked,
@@ -72,7 +73,7 @@ pub type Scoreboard {
 
 // Starts an empty log, for a contest whose zones are numbered from 1 to zone_count.
 pub fn Scoreboard.new(zone_count: Zone) -> Scoreboard {
-  claim result.zone_count == zone_count and result.logged().is_empty()
+  claim result.zone_count == zone_count and result.log().is_empty()
 
   Scoreboard {
     zone_count,
@@ -95,23 +96,16 @@ pub fn Scoreboard.replay(zone_count: Zone, entries: [Entry]) -> Scoreboard fails
     }
   }
 
-  claim if succeeds {
-    result.zone_count == zone_count and result.logged() == entries.map(entry => entry.contact)
-  }
-
+  claim if succeeds { result.zone_count == zone_count and result.log() == entries }
   claim if succeeds {
     every entry in entries { result.get(entry.id) == entry.contact }
   }
-
-  claim if succeeds { result.ids() == entries.map(entry => entry.id) }
-  claim if succeeds { result.log() == entries }
 
   var board = Scoreboard.new(zone_count)
   board.contacts.reserve(entries.size)
   for at, entry in entries {
     invariant board.zone_count == zone_count and is_valid_log(zone_count, entries[..at])
-    invariant board.logged() == entries[..at].map(done => done.contact)
-    invariant board.ids() == entries[..at].map(done => done.id)
+    invariant board.log() == entries[..at]
     invariant every id: Int {
       board.get(id) is none or any done in entries[..at] { done.id == id }
     }
@@ -127,8 +121,6 @@ pub fn Scoreboard.replay(zone_count: Zone, entries: [Entry]) -> Scoreboard fails
 pub fn Scoreboard.entries(self) -> List<Entry> {
   claim result == @log()
   claim is_valid_log(@zone_count, result)
-  claim result.map(entry => entry.id) == @ids()
-  claim result.map(entry => entry.contact) == @logged()
   claim every entry in result { @get(entry.id) == entry.contact }
 
   @contacts.map((id, contact) => Entry { id, contact })
@@ -140,12 +132,8 @@ pub fn Scoreboard.add(edit self, id: Int, contact: Contact) fails Refusal {
   claim fails == (contact.zone > @zone_count or (old self).get(id) is not none)
   claim if fails refusal { refusal == reason_for(@zone_count, id, contact) }
   claim if fails { identical(self, old self) }
-  claim if succeeds {
-    @logged() == (old self).logged() + [contact] and @get(id) == contact
-  }
-
-  claim if succeeds { @ids() == (old self).ids() + [id] }
   claim if succeeds { @log() == (old self).log() + [Entry { id, contact }] }
+  claim if succeeds { @get(id) == contact }
   claim every other: Int { other == id or @get(other) == (old self).get(other) }
   claim @zone_count == old @zone_count
 
@@ -167,14 +155,10 @@ pub fn Scoreboard.add(edit self, id: Int, contact: Contact) fails Refusal {
 // counted, its station's next one takes over.
 pub fn Scoreboard.remove(edit self, id: Int) -> Contact? {
   claim result == (old self).get(id) and @get(id) is none
-  claim if result is some(removed) {
-    is_permutation(@logged() + [removed], (old self).logged())
-  } else {
-    identical(self, old self)
-  }
-
   claim if result is some(contact) {
     is_permutation(@log() + [Entry { id, contact }], (old self).log())
+  } else {
+    identical(self, old self)
   }
 
   claim every other: Int { other == id or @get(other) == (old self).get(other) }
@@ -439,6 +423,7 @@ fn count_in(
   rest: ProofOnly<List<Entry>>,
 ) {
   proved require is_in_step(stations, totals, rest), has_room_for(rest, entry)
+  proved require rest.size < max_contacts
   claim is_in_step(stations, totals, rest + [entry])
 
   rival = stations.rival_of(entry.contact)
@@ -462,6 +447,7 @@ fn count_out(
   rest: ProofOnly<List<Entry>>,
 ) {
   proved require is_in_step(stations, totals, rest + [entry]), has_room_for(rest, entry)
+  proved require rest.size < max_contacts
   claim is_in_step(stations, totals, rest)
 
   stations.remove(entry)
@@ -496,9 +482,7 @@ pub spec fn Scoreboard.rival_of(self, contact: Contact) -> Entry? { @stations.ri
 
 // Every zone is one of the contest's, and no two entries have the same id.
 pub spec fn is_valid_log(zone_count: Zone, entries: [Entry]) -> Bool {
-  (every entry in entries { entry.contact.zone <= zone_count }) and every i in 0..entries.size {
-    every j in 0..i { entries[i].id != entries[j].id }
-  }
+  has_distinct_ids(entries) and every entry in entries { entry.contact.zone <= zone_count }
 }
 
 // The reason that a refused entry is given. If both apply, it's the zone.
@@ -523,10 +507,6 @@ spec fn is_index_of_log(stations: Stations, log: [Entry]) -> Bool {
 
 spec fn is_in_step(stations: Stations, totals: Totals, log: [Entry]) -> Bool {
   is_index_of_log(stations, log) and is_permutation(totals.counted, counting(log))
-}
-
-spec fn has_room_for(log: [Entry], entry: Entry) -> Bool {
-  log.size < max_contacts and has_distinct_ids(log) and every other in log { other.id != entry.id }
 }
 
 proof fn index_matches_log(stations: Stations, contacts: Map<Int, Contact>) {
@@ -575,8 +555,8 @@ spec fn quote_is_right(counted: [Contact], log: [Entry], entry: Entry, rival: En
 }
 
 proof fn quote_by_case(counted: [Contact], log: [Entry], entry: Entry, rival: Entry?) {
-  require has_distinct_ids(log), every other in log { other.id != entry.id }
-  require is_rival_of(log, entry.contact, rival), is_permutation(counted, counting(log))
+  require has_room_for(log, entry), is_rival_of(log, entry.contact, rival)
+  require is_permutation(counted, counting(log))
   claim quote_is_right(counted, log, entry, rival)
 
   dupes.one_more_entry(log, entry, rival)

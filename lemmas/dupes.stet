@@ -5,8 +5,7 @@ part of dupes
 // A new entry counts if it has no rival. Otherwise it's a dupe, or it turns just that rival into
 // one.
 pub proof fn one_more_entry(log: [Entry], entry: Entry, rival: Entry?) {
-  require has_distinct_ids(log), every other in log { other.id != entry.id }
-  require is_rival_of(log, entry.contact, rival)
+  require has_room_for(log, entry), is_rival_of(log, entry.contact, rival)
 
   spec after = counting(log + [entry])
 
@@ -43,8 +42,7 @@ pub proof fn counted_after_removal(
   rival: Entry?,
 ) {
   require is_permutation(log + [entry], before), is_permutation(counted, counting(before))
-  require has_distinct_ids(log), every other in log { other.id != entry.id }
-  require is_rival_of(log, entry.contact, rival)
+  require has_room_for(log, entry), is_rival_of(log, entry.contact, rival)
   claim is_dupe(before, entry) == (rival is some(first) and comes_first(first, entry))
   claim if is_dupe(before, entry) {
     is_permutation(counted, counting(log))
@@ -67,8 +65,7 @@ pub proof fn counted_after_removal(
 // Removing an entry that counts takes one contact from its zone, and gives one to its successor's.
 pub proof fn one_less_entry(before: [Entry], entry: Entry, log: [Entry], rival: Entry?) {
   require is_permutation(log + [entry], before)
-  require has_distinct_ids(log), every other in log { other.id != entry.id }
-  require is_rival_of(log, entry.contact, rival)
+  require has_room_for(log, entry), is_rival_of(log, entry.contact, rival)
   claim every band: Band {
     every zone: Int {
       contacts_in(counting(log), band, zone)
@@ -100,12 +97,11 @@ pub proof fn one_entry_apart(log: [Entry], at: Int) {
   spec rest = log.without(at)
 
   claim is_permutation(rest + [log[at]], log)
-  claim has_distinct_ids(rest), every other in rest { other.id != log[at].id }
+  claim has_room_for(rest, log[at])
 }
 
 proof fn dupes_after(log: [Entry], entry: Entry, rival: Entry?) {
-  require has_distinct_ids(log), every other in log { other.id != entry.id }
-  require is_rival_of(log, entry.contact, rival)
+  require has_room_for(log, entry), is_rival_of(log, entry.contact, rival)
   claim is_dupe(log, entry) == (rival is some(first) and comes_first(first, entry))
   claim is_dupe(log + [entry], entry) == is_dupe(log, entry)
   claim every other in log {
