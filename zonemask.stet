@@ -9,21 +9,20 @@ must not panic
 must terminate
 
 import u128 { U128 }
-import ./band as bands { band_count }
+import ./band as bands
 import ./call_sign
 import ./contact
 import ./dupes {
   comes_first, counting, dupes_on, has_distinct_ids, has_room_for, is_dupe, is_rival_of, is_with,
   takes_over,
 }
+import ./index { Index }
 import ./scoring {
   band_multipliers, contacts_in, contacts_on, countries_worked, is_country_worked, is_worked,
   less_one, multipliers_of, points_of, points_on, score_of, zones_worked,
 }
 import ./mask as masks
 import ./ranking { outranks }
-import ./stations { Stations }
-import ./totals { Totals, max_contacts }
 
 pub type Band = bands.Band
 pub type Zone = masks.Zone
@@ -56,32 +55,18 @@ Refusal is Shown {
 pub type Scoreboard {
   // The contest's zones are numbered from 1 to this.
   pub readonly zone_count: Zone,
-  // The log, by the caller's ids. The other fields are kept in step with it.
+  // The log, by the caller's ids.
   contacts: Map<Int, Contact>,
-  stations: Stations,
-  // The totals of the contacts that count.
-  totals: Totals,
-  // The number of entries on each band, including dupes.
-  entry_counts: [Size; band_count],
+  index: Index,
 }
   claim every _, contact in @contacts { contact.zone <= @zone_count }
-  claim is_index_of(@stations, @contacts)
-  claim is_permutation(@totals.counted, counting(entries_in(@contacts)))
-  claim every band: Band {
-    @entry_counts[Int(band)] == contacts_on(@contacts.values(), band)
-  }
+  claim @index.log == entries_in(@contacts)
 
 // Starts an empty log, for a contest whose zones are numbered from 1 to zone_count.
 pub fn Scoreboard.new(zone_count: Zone) -> Scoreboard {
   claim result.zone_count == zone_count and result.log().is_empty()
 
-  Scoreboard {
-    zone_count,
-    contacts: Map(),
-    stations: Stations.new(),
-    totals: Totals.new(),
-    entry_counts: [0; band_count],
-  }
+  Scoreboard { zone_count, contacts: Map(), index: Index.new() }
 }
 
 // Rebuilds a scoreboard from a saved log, whose entries may be in any order. It fails at the first
@@ -140,14 +125,10 @@ pub fn Scoreboard.add(edit self, id: Int, contact: Contact) fails Refusal {
   @check_zone(contact.zone)
   if @contacts.has(id) { fail :id_in_use(id) }
 
-  entry = Entry { id, contact }
-  spec log = @log()
-  proof log_matches_map(@contacts)
-  proof index_matches_log(@stations, @contacts)
   @contacts[id] = contact
-  prove entries_in(@contacts) == log + [entry]
-  @entry_counts[Int(contact.band)] += 1
-  count_in(edit @stations, edit @totals, entry, proof_only(log))
+  proof log_matches_map(old @contacts)
+  prove entries_in(@contacts) == (old self).log() + [Entry { id, contact }]
+  @index.count_in(Entry { id, contact }, proof_only(entries_in(@contacts)))
 }
 
 // Takes a deleted or busted entry out of the log, and returns its contact. If the log has no such
@@ -201,12 +182,9 @@ pub fn Scoreboard.remove(edit self, id: Int) -> Contact? {
   spec log = entries_in(@contacts)
   prove is_permutation(log + [entry], (old self).log())
   proof log_matches_map(@contacts)
-  proof index_matches_log(@stations, old @contacts)
-  proof step_ignores_order(@stations, @totals, (old self).log(), log + [entry])
-  @entry_counts[Int(contact.band)] -= 1
-  count_out(edit @stations, edit @totals, entry, proof_only(log))
-  spec rival = @stations.rival_of(contact)
-  proof rival_is_found(@stations, @contacts, contact)
+  @index.count_out(entry, proof_only(log))
+  spec rival = @index.stations.rival_of(contact)
+  proof index.rival_is_found(@index.stations, log, contact)
   proof dupes.one_less_entry((old self).log(), entry, log, rival)
   proof dupes.rival_is_worked(log, contact, rival)
   contact
@@ -235,30 +213,11 @@ pub fn Scoreboard.correct(edit self, id: Int, contact: Contact) -> Contact? fail
 
   @check_zone(contact.zone)
   previous = try @get(id)
-  spec at = @contacts.position(id) else 0
-  spec log = @log()
-  spec rest = log.without(at)
-  proof log_matches_map(@contacts)
-  proof index_matches_log(@stations, @contacts)
-  prove log[at] == Entry { id, contact: previous }
-  proof dupes.one_entry_apart(log, at)
-  proof step_ignores_order(@stations, @totals, log, rest + [Entry { id, contact: previous }])
   @contacts[id] = contact
-  prove entries_in(@contacts) == log.with_item_at(at, Entry { id, contact })
-  prove entries_in(@contacts).without(at) == rest
-  proof log_matches_map(@contacts)
-  proof dupes.one_entry_apart(entries_in(@contacts), at)
-  @entry_counts[Int(previous.band)] -= 1
-  @entry_counts[Int(contact.band)] += 1
-  count_out(edit @stations, edit @totals, Entry { id, contact: previous }, proof_only(rest))
-  count_in(edit @stations, edit @totals, Entry { id, contact }, proof_only(rest))
-  proof step_ignores_order(
-    @stations,
-    @totals,
-    rest + [Entry { id, contact }],
-    entries_in(@contacts),
-  )
-  proof index_matches_log(@stations, @contacts)
+  spec rest = entries_besides(old @contacts, id)
+  proof one_contact_replaced(old @contacts, @contacts, id, previous, contact)
+  @index.count_out(Entry { id, contact: previous }, proof_only(rest))
+  @index.count_in(Entry { id, contact }, proof_only(entries_in(@contacts)))
   previous
 }
 
@@ -271,9 +230,9 @@ pub fn Scoreboard.status(self, id: Int) -> Status? {
   claim if @get(id) is some(contact) { (result == :dupe) == is_dupe(@log(), Entry { id, contact }) }
 
   contact = try @get(id)
-  proof rival_is_found(@stations, @contacts, contact)
+  proof index.rival_is_found(@index.stations, @log(), contact)
   proof log_matches_map(@contacts)
-  if @stations.rival_of(contact) is some(rival) and rival.id != id { :dupe } else { :counts }
+  if @index.stations.rival_of(contact) is some(rival) and rival.id != id { :dupe } else { :counts }
 }
 
 // Returns the entry that counts for a call sign on a band, or none if it hasn't been worked there.
@@ -286,20 +245,20 @@ pub fn Scoreboard.counting_entry(self, band: Band, sign: CallSign) -> Entry? {
   }
 
   proof log_matches_map(@contacts)
-  @stations.counting_entry(band, sign)
+  @index.stations.counting_entry(band, sign)
 }
 
 pub fn Scoreboard.has_worked(self, band: Band, zone: Zone) -> Bool {
   claim result == is_worked(@counted(), band, zone)
 
-  proof scoring.scoring_ignores_order(@totals.counted, @counted())
-  @totals.mask(band).has(zone)
+  proof scoring.scoring_ignores_order(@index.totals.counted, @counted())
+  @index.totals.mask(band).has(zone)
 }
 
 pub fn Scoreboard.has_worked_country(self, band: Band, country: Country) -> Bool {
   claim result == is_country_worked(@counted(), band, country)
 
-  @totals.country_tally(band, country) > 0
+  @index.totals.country_tally(band, country) > 0
 }
 
 // Returns a band's worked zones, in which zone n is bit n - 1, counting from the lowest.
@@ -309,7 +268,7 @@ pub fn Scoreboard.mask(self, band: Band) -> U128 {
       and has_bit(result.high, k) == is_worked(@counted(), band, k + 65)
   }
 
-  @totals.mask(band).bits
+  @index.totals.mask(band).bits
 }
 
 // Lists the contest's zones that haven't been worked on a band, lowest first.
@@ -320,15 +279,15 @@ pub fn Scoreboard.needed(self, band: Band) -> List<Zone> {
 
   claim every i in 1..result.size { result[i - 1] < result[i] }
 
-  @totals.mask(band).missing_up_to(@zone_count)
+  @index.totals.mask(band).missing_up_to(@zone_count)
 }
 
 // Returns the number of zones and countries that have been worked on a band.
 pub fn Scoreboard.multipliers_on(self, band: Band) -> Int {
   claim result == band_multipliers(@counted(), band)
 
-  proof scoring.scoring_ignores_order(@totals.counted, @counted())
-  @totals.mask(band).count() + @totals.lines[Int(band)].countries
+  proof scoring.scoring_ignores_order(@index.totals.counted, @counted())
+  @index.totals.mask(band).count() + @index.totals.lines[Int(band)].countries
 }
 
 pub fn Scoreboard.summary(self, band: Band) -> Summary {
@@ -338,15 +297,13 @@ pub fn Scoreboard.summary(self, band: Band) -> Summary {
   claim result.zones == zones_worked(@counted(), band)
   claim result.countries == countries_worked(@counted(), band)
 
-  proof scoring.scoring_ignores_order(@totals.counted, @counted())
-  proof dupes.entries_add_up(@log(), band)
-  prove @log().map(entry => entry.contact) == @logged()
-  line = @totals.lines[Int(band)]
+  proof scoring.scoring_ignores_order(@index.totals.counted, @counted())
+  line = @index.totals.lines[Int(band)]
   Summary {
     contacts: line.contacts,
-    dupes: @entry_counts[Int(band)] - line.contacts,
+    dupes: @index.dupe_count(band),
     points: line.points,
-    zones: @totals.mask(band).count(),
+    zones: @index.totals.mask(band).count(),
     countries: line.countries,
   }
 }
@@ -355,8 +312,8 @@ pub fn Scoreboard.summary(self, band: Band) -> Summary {
 pub fn Scoreboard.multipliers(self) -> Int {
   claim result == multipliers_of(@counted())
 
-  proof scoring.scoring_ignores_order(@totals.counted, @counted())
-  @totals.multipliers()
+  proof scoring.scoring_ignores_order(@index.totals.counted, @counted())
+  @index.totals.multipliers()
 }
 
 // Returns the points of the contacts that count. This and the score are i128s, which no log can
@@ -364,14 +321,14 @@ pub fn Scoreboard.multipliers(self) -> Int {
 pub fn Scoreboard.points(self) -> i128 {
   claim result == points_of(@counted())
 
-  @totals.points
+  @index.totals.points
 }
 
 pub fn Scoreboard.score(self) -> i128 {
   claim result == score_of(@counted())
 
-  proof scoring.scoring_ignores_order(@totals.counted, @counted())
-  @totals.score()
+  proof scoring.scoring_ignores_order(@index.totals.counted, @counted())
+  @index.totals.score()
 }
 
 // Returns exactly what logging a contact now would add to the score, without logging it. That's 0
@@ -393,71 +350,35 @@ pub fn Scoreboard.quote(self, contact: Contact) -> i128 fails Refusal {
   claim never allocates
 
   @check_zone(contact.zone)
-  proof rival_is_found(@stations, @contacts, contact)
+  proof index.rival_is_found(@index.stations, @log(), contact)
   proof log_matches_map(@contacts)
   prove every id: Int {
     if @get(id) is none {
-      quote_is_right(@totals.counted, @log(), Entry { id, contact }, @stations.rival_of(contact))
+      quote_is_right(
+        @index.totals.counted,
+        @log(),
+        Entry { id, contact },
+        @index.stations.rival_of(contact),
+      )
     }
   } by {
-    quote_by_case(@totals.counted, @log(), Entry { id, contact }, @stations.rival_of(contact))
+    quote_by_case(
+      @index.totals.counted,
+      @log(),
+      Entry { id, contact },
+      @index.stations.rival_of(contact),
+    )
   }
 
-  rival = @stations.rival_of(contact) else return @totals.quote(contact)
+  rival = @index.stations.rival_of(contact) else return @index.totals.quote(contact)
 
   // If only their ids could part them, the two contacts are equal, so it's 0 whichever counts.
   if not outranks(Entry { id: rival.id, contact }, rival) { return 0 }
-  @totals.quote_swap(rival.contact, contact)
+  @index.totals.quote_swap(rival.contact, contact)
 }
 
 fn Scoreboard.check_zone(self, zone: Zone) fails Refusal {
   if zone > @zone_count { fail :zone_outside_contest(zone) }
-}
-
-// Adds an entry to its station, and to the totals unless it's a dupe. If it takes over, the one
-// that counted leaves the totals. Here and in `count_out`, `rest` is the log without the entry.
-fn count_in(
-  edit stations: Stations,
-  edit totals: Totals,
-  entry: Entry,
-  rest: ProofOnly<List<Entry>>,
-) {
-  proved require is_in_step(stations, totals, rest), has_room_for(rest, entry)
-  proved require rest.size < max_contacts
-  claim is_in_step(stations, totals, rest + [entry])
-
-  rival = stations.rival_of(entry.contact)
-  proof rival_is_in_log(stations, rest, entry.contact)
-  proof dupes.one_more_entry(rest, entry, rival)
-  stations.add(entry)
-  if rival is some(other) {
-    if outranks(other, entry) { return }
-    totals.remove(other.contact)
-  }
-
-  totals.add(entry.contact)
-}
-
-// Takes an entry from its station, and from the totals if it counted. The station's next one then
-// takes over.
-fn count_out(
-  edit stations: Stations,
-  edit totals: Totals,
-  entry: Entry,
-  rest: ProofOnly<List<Entry>>,
-) {
-  proved require is_in_step(stations, totals, rest + [entry]), has_room_for(rest, entry)
-  proved require rest.size < max_contacts
-  claim is_in_step(stations, totals, rest)
-
-  stations.remove(entry)
-  rival = stations.rival_of(entry.contact)
-  proof rival_is_in_log(stations, rest, entry.contact)
-  proof dupes.counted_after_removal(totals.counted, rest + [entry], entry, rest, rival)
-  if rival is some(other) and outranks(other, entry) { return }
-
-  totals.remove(entry.contact)
-  if rival is some(next) { totals.add(next.contact) }
 }
 
 spec fn entries_in(contacts: Map<Int, Contact>) -> List<Entry> {
@@ -478,7 +399,9 @@ pub spec fn Scoreboard.ids(self) -> List<Int> { @contacts.keys() }
 
 // A contact's rival is what `counting_entry` returns for its band and call sign. A contact with no
 // call sign has none.
-pub spec fn Scoreboard.rival_of(self, contact: Contact) -> Entry? { @stations.rival_of(contact) }
+pub spec fn Scoreboard.rival_of(self, contact: Contact) -> Entry? {
+  @index.stations.rival_of(contact)
+}
 
 // Every zone is one of the contest's, and no two entries have the same id.
 pub spec fn is_valid_log(zone_count: Zone, entries: [Entry]) -> Bool {
@@ -490,50 +413,42 @@ pub spec fn reason_for(zone_count: Zone, id: Int, contact: Contact) -> Refusal {
   if contact.zone > zone_count { :zone_outside_contest(contact.zone) } else { :id_in_use(id) }
 }
 
-// The stations have just the log's entries that have call signs.
-spec fn is_index_of(stations: Stations, contacts: Map<Int, Contact>) -> Bool {
-  every entry: Entry {
-    stations.has(entry)
-      == (entry.contact.call is not none and contacts.get(entry.id) == entry.contact)
-  }
-}
-
-// The same, of a list. Halfway through a correction, the stations match no map that the code has.
-spec fn is_index_of_log(stations: Stations, log: [Entry]) -> Bool {
-  every entry: Entry {
-    stations.has(entry) == (entry.contact.call is not none and log.has(entry))
-  }
-}
-
-spec fn is_in_step(stations: Stations, totals: Totals, log: [Entry]) -> Bool {
-  is_index_of_log(stations, log) and is_permutation(totals.counted, counting(log))
-}
-
-proof fn index_matches_log(stations: Stations, contacts: Map<Int, Contact>) {
-  claim is_index_of(stations, contacts) == is_index_of_log(stations, entries_in(contacts))
-}
-
-proof fn step_ignores_order(stations: Stations, totals: Totals, a: [Entry], b: [Entry]) {
-  require is_in_step(stations, totals, a), is_permutation(a, b)
-  claim is_in_step(stations, totals, b)
-
-  dupes.counting_ignores_order(a, b)
-}
-
-proof fn rival_is_in_log(stations: Stations, log: [Entry], contact: Contact) {
-  require is_index_of_log(stations, log)
-  claim is_rival_of(log, contact, stations.rival_of(contact))
-}
-
 proof fn log_matches_map(contacts: Map<Int, Contact>) {
   claim has_distinct_ids(entries_in(contacts))
   claim every entry in entries_in(contacts) { contacts.get(entry.id) == entry.contact }
   claim every id, contact in contacts { entries_in(contacts).has(Entry { id, contact }) }
 }
 
-proof fn rival_is_found(stations: Stations, contacts: Map<Int, Contact>, contact: Contact) {
-  require is_index_of(stations, contacts)
-  claim is_rival_of(entries_in(contacts), contact, stations.rival_of(contact))
+spec fn entries_besides(contacts: Map<Int, Contact>, id: Int) -> List<Entry> {
+  at = contacts.position(id) else return entries_in(contacts)
+  entries_in(contacts).without(at)
+}
+
+// Before and after a correction, the log is that one entry and the same others.
+proof fn one_contact_replaced(
+  before: Map<Int, Contact>,
+  after: Map<Int, Contact>,
+  id: Int,
+  previous: Contact,
+  contact: Contact,
+) {
+  require before.get(id) == previous, after.get(id) == contact, after.keys() == before.keys()
+  require every other: Int { other == id or after.get(other) == before.get(other) }
+
+  spec rest = entries_besides(before, id)
+
+  claim has_room_for(rest, Entry { id, contact })
+  claim is_permutation(rest + [Entry { id, contact: previous }], entries_in(before))
+  claim is_permutation(rest + [Entry { id, contact }], entries_in(after))
+
+  at = before.position(id) else 0
+  log_matches_map(before)
+  log_matches_map(after)
+  prove entries_in(before)[at] == Entry { id, contact: previous }
+  prove entries_in(after) == entries_in(before).with_item_at(at, Entry { id, contact })
+  prove entries_in(after).without(at) == rest
+  dupes.one_entry_apart(entries_in(before), at)
+  dupes.one_entry_apart(entries_in(after), at)
 }
 
 // What logging an entry would score, in each of the cases that `quote` tells apart.

@@ -155,14 +155,14 @@ pub proof fn counting_ignores_order(a: [Entry], b: [Entry]) {
 
 // Each entry on a band either counts or is a dupe.
 pub proof fn entries_add_up(log: [Entry], band: Band) {
-  claim contacts_on(log.map(entry => entry.contact), band)
+  claim log.count(entry => entry.contact.band == band)
     == contacts_on(counting(log), band) + dupes_on(log, band)
 
   part_adds_up(log, log, band)
 }
 
 proof fn part_adds_up(log: [Entry], some_of: [Entry], band: Band) {
-  claim contacts_on(some_of.map(entry => entry.contact), band)
+  claim some_of.count(entry => entry.contact.band == band)
     == contacts_on(
       some_of.filter(entry => not is_dupe(log, entry)).map(entry => entry.contact),
       band,
