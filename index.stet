@@ -82,6 +82,8 @@ pub fn Index.dupe_count(self, band: Band) -> Int {
   @entry_counts[Int(band)] - @totals.lines[Int(band)].contacts
 }
 
+// The rest of this file is for the claims, and is never compiled.
+
 // The stations have just the log's entries that have call signs.
 pub spec fn has_stations_of(stations: Stations, log: [Entry]) -> Bool {
   every entry: Entry {
