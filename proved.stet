@@ -171,7 +171,7 @@ pub fn a_dupe_earns_nothing(
   if changed.status(id) != :dupe { return true }
 
   spec entry = Entry { id, contact }
-  prove is_dupe(board.log(), entry)
+  proof dupes.one_more_dupe(board.log(), entry, band)
   line = board.summary(band)
   board.quote(contact) == 0
     and changed.score() == board.score()

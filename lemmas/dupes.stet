@@ -33,6 +33,18 @@ pub proof fn one_more_entry(log: [Entry], entry: Entry, rival: Entry?) {
   }
 }
 
+// A new dupe leaves the other entries as they were.
+pub proof fn one_more_dupe(log: [Entry], entry: Entry, band: Band) {
+  require is_dupe(log + [entry], entry)
+  claim is_dupe(log, entry) and counting(log + [entry]) == counting(log)
+  claim dupes_on(log + [entry], band) == dupes_on(log, band) + Int(band == entry.contact.band)
+
+  prove every other in log { is_dupe(log + [entry], other) == is_dupe(log, other) }
+
+  filter_join(log, [entry], other => not is_dupe(log + [entry], other))
+  filter_same(log, other => not is_dupe(log + [entry], other), other => not is_dupe(log, other))
+}
+
 // What removing an entry does to `counted`, which has the contacts that counted in any order.
 pub proof fn counted_after_removal(
   counted: [Contact],
