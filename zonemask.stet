@@ -129,7 +129,6 @@ pub fn Scoreboard.add(edit self, id: Int, contact: Contact) fails Refusal {
 
   @contacts[id] = contact
   proof log_matches_map(old @contacts)
-  prove entries_in(@contacts) == (old self).log() + [Entry { id, contact }]
   @index.count_in(Entry { id, contact }, proof_only(entries_in(@contacts)))
 }
 
@@ -175,14 +174,8 @@ pub fn Scoreboard.remove(edit self, id: Int) -> Contact? {
   }
 
   contact = try @contacts.swap_remove(id)
-  prove is_permutation(@contacts.values() + [contact], (old self).logged())
-  prove every at in 0..@contacts.size {
-    @contacts.keys()[at] == if before[at] == id { before[before.size - 1] } else { before[at] }
-  }
-
   entry = Entry { id, contact }
   spec log = entries_in(@contacts)
-  prove is_permutation(log + [entry], (old self).log())
   proof log_matches_map(@contacts)
   @index.count_out(entry, proof_only(log))
   spec rival = @index.stations.rival_of(contact)

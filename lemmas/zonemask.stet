@@ -32,12 +32,8 @@ proof fn one_contact_replaced(
   claim is_permutation(rest + [Entry { id, contact }], entries_in(after))
 
   at = before.position(id) else 0
-  log_matches_map(before)
-  log_matches_map(after)
-  prove entries_in(before)[at] == Entry { id, contact: previous }
   prove entries_in(after) == entries_in(before).with_item_at(at, Entry { id, contact })
   prove entries_in(after).without(at) == rest
-  dupes.one_entry_apart(entries_in(before), at)
   dupes.one_entry_apart(entries_in(after), at)
 }
 
