@@ -1,57 +1,119 @@
 # zonemask
 
-A Stet package for radio contest loggers. It keeps each band's worked zones as a bit mask of up to
-90 zones, and says exactly what a proposed contact would add to the score. The score is the points
-of the contacts that count, times the multipliers. A zone is one multiplier on each band where it's
-worked, and so is a country.
+This package keeps the score of an amateur radio contest, for a logging program that's written in
+Stet. In such a contest, an operator contacts as many other stations as possible. The package keeps
+the log of those contacts, and says exactly what one more would add to the score, so that the
+operator can tell whether a station is worth calling. That answer is called a *quote*.
 
-It knows nothing of modes or headquarters stations. So if your contest lets you work a station once
-per mode, or has other multipliers, as the IARU HF Championship does, this isn't its score.
+- A *band* is a range of frequencies that's named for its wavelength, such as 20m.
+- A *zone* is a numbered region of the world. The two usual maps are CQ's, with 40 zones, and the
+  ITU's, with 90.
+- A *call sign*, such as DL1ABC, names a station. To *work* a station is to make a contact with it.
+- An *entry* is a contact in the log, under an id that you choose.
+- A *dupe* is a repeated contact with a station on the same band. It stays in the log, but earns
+  nothing. Every other contact *counts*.
+- A *multiplier* is a zone or a country that's worked on a band, by a contact that counts. Each is
+  one multiplier on each band, however many contacts you make in it.
 
-Add it to your project with `stet add PATH/TO/THIS/FOLDER radio/zonemask`, and then:
+The score is the points of the contacts that count, times the number of multipliers.
 
-```stet
-import radio/zonemask { Contact, Scoreboard, cq_zones }
-
-fn main() {
-  var board = Scoreboard.new(cq_zones)
-  board.add(1, Contact { band: :m20, zone: 14, points: 3 })
-  board.add(2, Contact { band: :m20, zone: 14, points: 3 })
-  Console.print("{board.score()}")  // 6, which is 6 points times 1 zone
-
-  spot = Contact { band: :m40, zone: 14, points: 1 }
-  Console.print("{board.quote(spot)}")  // 8, since the score would be 7 times 2
-
-  _ = board.remove(1)
-  Console.print("{board.has_worked(:m20, 14)}")  // true, since entry 2 is still there
-
-  rebuilt = Scoreboard.replay(cq_zones, board.entries())
-  Console.print("{rebuilt.needed(:m20).size}")  // 39
-}
-```
-
-A contact may also have a `call`, which is a call sign with a time, and a `country`:
+## Keeping a log
+Add the package to your project with `stet add PATH/TO/THIS/FOLDER radio/zonemask`. This program
+quotes and logs three contacts, saves the log as text, and reads it again:
 
 ```stet
-import radio/zonemask { Call, CallSign, Contact, Scoreboard, cq_zones }
+import json
+import radio/zonemask { Call, CallSign, Contact, Entry, Scoreboard, cq_zones }
 
 fn main() {
-  sign = CallSign.of("dl1abc") else return
-  first = Contact { band: :m20, zone: 14, points: 3, call: Call { sign, time: 100 }, country: 230 }
+  dl1abc = CallSign.of("DL1ABC") else return
+  k1a = CallSign.of("K1A") else return
   var board = Scoreboard.new(cq_zones)
+
+  first = Contact {
+    band: :m20,
+    zone: 14,
+    points: 3,
+    call: Call { sign: dl1abc, time: 100 },
+    country: 230,
+  }
+
+  Console.print("{board.quote(first)}")  // 6, which is 3 points times a zone and a country
   board.add(1, first)
-  Console.print("{board.score()}")  // 6, which is 3 points times a zone and a country
 
-  again = Contact { ..first, zone: 15, call: Call { sign, time: 500 } }
+  second = Contact {
+    band: :m40,
+    zone: 5,
+    points: 2,
+    call: Call { sign: k1a, time: 200 },
+    country: 291,
+  }
+
+  Console.print("{board.quote(second)}")  // 14, since the score would go from 6 to 5 times 4
+  board.add(2, second)
+
+  again = Contact { ..first, call: Call { sign: dl1abc, time: 300 } }
   Console.print("{board.quote(again)}")  // 0, since it would be a dupe
-  board.add(2, again)
-  Console.print("{board.summary(:m20).dupes}")  // 1
+  board.add(3, again)
 
-  _ = board.remove(1)
-  Console.print("{board.status(2) == :counts}")  // true, since entry 2 has taken over
+  saved = json.encode(board.entries())
+  restored = Scoreboard.replay(cq_zones, json.decode_strict<List<Entry>>(saved))
+  Console.print("{restored.score()}")  // 20, as it was before the log was saved
 }
 ```
 
+The package touches no files, so it's up to your program to store the saved text. demo/main.stet is
+another example, which also removes an entry and counts the zones that are still needed.
+
+The package knows nothing of modes, such as Morse code and voice, or of headquarters stations. So if
+your contest lets you work a station once per mode, or has other multipliers, as the IARU HF
+Championship does, this isn't its score.
+
+## The calls
+| Call | What it does |
+|-|-|
+| `Scoreboard.new(zone_count)` | Starts an empty log. The count is 1 to 90, such as `cq_zones` (40) or `itu_zones` (90). |
+| `add(id, contact)` | Logs a contact under an id that you choose. It fails if the id is in use, or the contest has no such zone. |
+| `correct(id, contact)` | Replaces an entry's whole contact where it stands, so whatever you leave out is erased. It returns the contact as it was, or none if there's no such entry. It fails if the contest has no such zone, whether or not the entry is there. |
+| `remove(id)` | Takes out an entry and returns its contact, or none if there's no such entry. Use it for an entry that's deleted, or *busted*, which means copied so wrongly that it's struck out. |
+| `quote(contact)` | Returns what logging the contact would add to the score. That's 0 for a dupe, and may be negative if it takes over from another (see "Dupes"). It fails if the contest has no such zone. |
+| `score()`, `points()`, `multipliers()` | Return the totals. Scores, points and quotes are `i128`s. |
+| `has_worked(band, zone)`, `has_worked_country(band, country)` | Say whether a zone or a country is worked on a band. |
+| `multipliers_on(band)` | Returns the number of zones and countries that are worked on a band. |
+| `summary(band)` | Returns a band's totals, which are the `contacts` that count, `dupes`, `points`, `zones` and `countries`. |
+| `status(id)` | Returns `:counts` or `:dupe`, or none if there's no such entry. |
+| `counting_entry(band, call_sign)` | Returns the entry that counts for a station on a band, or none if it isn't worked there. |
+| `mask(band)` | Returns a band's *mask*, which is a `U128` with a bit set for each zone that's worked there. Zone 1 is the lowest bit, and it holds no countries. |
+| `needed(band)` | Lists the contest's zones that aren't worked on a band yet, lowest first. |
+| `get(id)`, `entries()` | Return one contact, or the whole log with its dupes. Entries can be written and read as JSON. |
+| `Scoreboard.replay(zone_count, entries)` | Rebuilds a scoreboard from a saved log. It fails if `add` would refuse any entry. |
+
+A contact has a band, a zone and points, and may also have a `call` and a `country`. Its band is one
+of the 33 in ADIF, the format that logging programs share, such as `:m160` for 160m or `:cm70` for
+70cm. You supply its points (a `u32`), and look up its country, which is a number from 1 to 999. Its
+`call` is a call sign with a time. A call sign is 3 to 20 ASCII letters, digits or slashes. It's
+read in either case, and `"{sign}"` prints it in capitals. A time is any Int, such as seconds
+since 1970. For typed input, use `Band.from_label("20m")`, `Zone.of(n)`, `CallSign.of(text)` and
+`Country.of(n)`, which return none for what doesn't exist.
+
+A quote and the score take constant time on average. So do `add` and `remove`, except that they take
+logarithmic time in the number of dupes of that one station. A million contacts are quoted and
+logged in about 0.1 s, or 0.4 s if they have call signs and countries. A correction takes about as
+long as a `remove` and an `add`.
+
+## Dupes
+Of the contacts with one call sign on one band, the earliest counts and the rest are dupes. At equal
+times, the one with most points counts, then the lowest zone, then the lowest country (none is
+lowest), then the lowest id. DL1ABC/P isn't DL1ABC, and a contact with no call sign always counts.
+
+A dupe is logged, listed and saved like any entry, but brings no points, zone or country. When the
+one that counts is removed, the next *takes over*, which means that it counts in that one's place,
+with its own points, zone and country. A contact that you enter late, with an earlier time, takes
+over likewise. So a removal may raise the score, and a contact that takes over may lower it. After a
+correction the same rule decides afresh, both for the station that the entry had and for the one
+that it has now.
+
+## Correcting an entry
 To fix something that you miscopied, give the entry's id and the whole contact as it should have
 been. **Whatever you leave out is erased,** so a correction with just a band, a zone and points
 takes off the call sign, the time and the country. To change one thing and keep the rest, start from
@@ -78,48 +140,6 @@ fn main() {
   Console.print("{board.get(2) == logged}")  // true
 }
 ```
-
-demo/main.stet is a longer example, which also saves its log.
-
-| Call | What it does |
-|-|-|
-| `Scoreboard.new(zone_count)` | Starts an empty log. The count is 1 to 90, such as `cq_zones` (40) or `itu_zones` (90). |
-| `add(id, contact)` | Logs a contact under an id that you choose. It fails if the id is in use, or the contest has no such zone. |
-| `correct(id, contact)` | Replaces an entry's whole contact where it stands, so whatever you leave out is erased. It returns the contact as it was, or none if there's no such entry. It fails if the contest has no such zone, whether or not the entry is there. |
-| `remove(id)` | Takes out a deleted or busted entry and returns its contact, or none if there's no such entry. |
-| `quote(contact)` | Returns what logging the contact would add to the score: 0 for a dupe, and maybe less if it takes over. It fails if the contest has no such zone. |
-| `score()`, `points()`, `multipliers()` | Return the totals. Scores, points and quotes are `i128`s. |
-| `has_worked(band, zone)`, `has_worked_country(band, country)` | Say whether a zone or a country is worked on a band. |
-| `multipliers_on(band)` | Returns the number of zones and countries that are worked on a band. |
-| `summary(band)` | Returns a band's line of the summary sheet: the `contacts` that count, `dupes`, `points`, `zones` and `countries`. |
-| `status(id)` | Returns `:counts` or `:dupe`, or none if there's no such entry. |
-| `counting_entry(band, call_sign)` | Returns the entry that counts for a station on a band, or none if it isn't worked there. |
-| `mask(band)` | Returns a band's mask as a `U128`, in which zone 1 is the lowest bit. It holds only zones. |
-| `needed(band)` | Lists the zones still needed on a band, lowest first. |
-| `get(id)`, `entries()` | Return one contact, or the whole log with its dupes. Entries can be written and read as JSON. |
-| `Scoreboard.replay(zone_count, entries)` | Rebuilds a scoreboard from a saved log. It fails if `add` would refuse any entry. |
-
-A contact's band is one of ADIF's 33, such as `:m160` or `:cm70`. You supply its points (a `u32`),
-and look up its country, which is a number from 1 to 999. A call sign is 3 to 20 ASCII letters,
-digits or slashes. It's read in either case, and `"{sign}"` prints it in capitals. A time is any
-Int, such as seconds since 1970. For typed input, use `Band.from_label("20m")`, `Zone.of(n)`,
-`CallSign.of(text)` and `Country.of(n)`, which return none for what doesn't exist.
-
-A quote and the score take constant time on average. So do `add` and `remove`, except that they take
-logarithmic time in the number of dupes of that one station. A million contacts are quoted and
-logged in about 0.1 s, or 0.4 s if they have call signs and countries. A correction takes about as
-long as a `remove` and an `add`.
-
-## Dupes
-Of the contacts with one call sign on one band, the earliest counts and the rest are dupes. At equal
-times, the one with most points counts, then the lowest zone, then the lowest country (none is
-lowest), then the lowest id. DL1ABC/P isn't DL1ABC, and a contact with no call sign always counts.
-
-A dupe is logged, listed and saved like any entry, but brings no points, zone or country. When the
-one that counts is removed, the next takes over with its own points, zone and country. A contact
-that you enter late, with an earlier time, takes over likewise. So a removal may raise the score,
-and a contact that takes over may lower it. After a correction the same rule decides afresh, both
-for the station that the entry had and for the one that it has now.
 
 ## Saved logs
 Save a log with `json.encode(board.entries())`. Read it with `json.decode_strict<List<Entry>>`, and
@@ -157,9 +177,8 @@ and counts the dupes. If it then saves the log, every call sign, time and countr
 So don't open a log with such a version, or give it only a copy.
 
 ## What's proved
-These hold for every log and every mask. The scoring rules that they refer to are in scoring.stet,
-and the rules about several calls are in proved.stet. A contact *counts* if it isn't a dupe, and it
-*takes over* when it becomes the one that counts for its station, in place of another.
+Stet's prover has shown that these hold for every log and every mask, and not just for the ones that
+a test tries.
 
 **Scoring**
 - An entry is a dupe exactly when the rule under "Dupes" says so. Each station that's logged on a
@@ -172,8 +191,8 @@ and the rules about several calls are in proved.stet. A contact *counts* if it i
   unless the contact takes over.
 
 **Changing the log**
-- A dupe is quoted 0. Logging it changes no mask, country or score, and nothing on the summary sheet
-  but its band's number of dupes.
+- A dupe is quoted 0. Logging it changes no mask, country or score, and nothing in a summary but
+  its band's number of dupes.
 - Logging a station that's new on its band, or a contact with no call sign, adds one multiplier if
   its zone is new there and one if its country is, and no others. No other zone's bit changes.
 - Removing the last contact that counts in a zone clears that zone's bit. Whenever a dupe takes over
@@ -225,13 +244,13 @@ slow/publish.sh checks that. It takes a few minutes, so run it by hand after you
   short, lacks a field that it needs or has an impossible value isn't read.
 - `json.decode_strict` refuses a log with a field that isn't part of the saved form, and says which
   entry has it.
-- The limits of 90 zones and 999 countries, the values of `cq_zones` and `itu_zones`, the wording of
-  a refusal, how a contact prints, and the answers in the examples above.
-- Running time. A million contacts are quoted and logged, with the score read after each, and then
-  replayed, corrected, corrected back and removed. That's done with no call signs, with a tenth of
-  them dupes of different stations, and with a tenth of them dupes of one station. The logs with
-  dupes are also read from JSON, and refused for an extra field in their last entry. Each part has
-  to take under 10 s.
+- Tests fix the limits of 90 zones and 999 countries, the values of `cq_zones` and `itu_zones`, the
+  wording of a refusal, how a contact prints, and the answers in the examples above.
+- The calls are fast enough for a million contacts. Those are quoted and logged, with the score read
+  after each, and then replayed, corrected, corrected back and removed. That's done with no call
+  signs, with a tenth of them dupes of different stations, and with a tenth of them dupes of one
+  station. Each log is also read from JSON, and refused for an extra field in its last entry. Each
+  part has to take under 10 s.
 
 The tests also compare the package with a plain list of entries, which is scored from scratch.
 
@@ -239,3 +258,18 @@ The tests also compare the package with a plain list of entries, which is scored
 A zone has to be from 1 to 90, a country from 1 to 999, and points have to fit a `u32`. Reading JSON
 fails on any other. If your code passes a plain Int as a `Zone` or a `Country`, it panics there when
 that's out of range, so use `Zone.of` and `Country.of` for typed input.
+
+## Where things are
+| Path | What's there |
+|-|-|
+| zonemask.stet | It has the public calls and their claims, and is the only module that others can import. |
+| contact.stet, band.stet, call_sign.stet | They define a contact and its parts, and how those are printed and saved. |
+| dupes.stet, scoring.stet | They state the dupe rule and the scoring rules, which the claims refer to. |
+| index.stet | It keeps the stations (stations.stet, ranking.stet) and the running totals (totals.stet, mask.stet) in step with the log. |
+| proved.stet | It has the rules about several calls. |
+| lemmas/, proofs/ | They hold the lemmas that the proofs use, and the searches that Stet has saved. |
+| tests/ | It tests the package as an importer uses it, in a file for each behavior. A private module's own tests are beside it. |
+| test/ | It has the timing of large logs. That needs a real clock, so it's a script, and Stet looks for scripts there. |
+| slow/ | It has the check of publishing, which takes too long to run on every change. |
+
+To check a change, run `stet prove --thorough` and then `stet test --thorough --scripts`.

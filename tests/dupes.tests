@@ -66,6 +66,20 @@ test "a dupe takes over when the one that counts is removed" {
   expect board.score() == 45 and board.points() == 9 and board.multipliers() == 5
 }
 
+test "a dupe in a new zone is quoted 0, and counts once the first contact is removed" {
+  var board = Scoreboard.new(cq_zones)
+  board.add(1, on(:m20, 14, 3, "dl1abc", 100, 230))
+  expect board.score() == 6
+
+  again = on(:m20, 15, 3, "dl1abc", 500, 230)
+  expect board.quote(again) == 0
+  board.add(2, again)
+  expect board.summary(:m20).dupes == 1
+
+  _ = board.remove(1)
+  expect board.status(2) == :counts
+}
+
 test "a late entry takes over, and may lower the score" {
   var board = log_with_a_dupe()
   expect board.quote(late_entry) == -22

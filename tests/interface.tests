@@ -1,32 +1,41 @@
 // README.md's examples, the contests' sizes, and how the package's values print.
+import json
 import zonemask { Call, CallSign, Contact, Entry, Scoreboard, cq_zones, itu_zones }
 
-test "the example in README.md gives the answers that it shows" {
+test "the first example in README.md gives the answers that it shows" {
+  dl1abc = CallSign.of("DL1ABC") else panic("it's a call sign")
+  k1a = CallSign.of("K1A") else panic("it's a call sign")
   var board = Scoreboard.new(cq_zones)
-  board.add(1, Contact { band: :m20, zone: 14, points: 3 })
-  board.add(2, Contact { band: :m20, zone: 14, points: 3 })
-  expect board.score() == 6
-  expect board.quote(Contact { band: :m40, zone: 14, points: 1 }) == 8
 
-  _ = board.remove(1)
-  expect board.has_worked(:m20, 14)
-  expect Scoreboard.replay(cq_zones, board.entries()).needed(:m20).size == 39
-}
+  first = Contact {
+    band: :m20,
+    zone: 14,
+    points: 3,
+    call: Call { sign: dl1abc, time: 100 },
+    country: 230,
+  }
 
-test "the example with call signs in README.md gives the answers that it shows" {
-  sign = CallSign.of("dl1abc") else panic("it's a call sign")
-  first = Contact { band: :m20, zone: 14, points: 3, call: Call { sign, time: 100 }, country: 230 }
-  var board = Scoreboard.new(cq_zones)
+  expect board.quote(first) == 6
   board.add(1, first)
-  expect board.score() == 6
 
-  again = Contact { ..first, zone: 15, call: Call { sign, time: 500 } }
+  second = Contact {
+    band: :m40,
+    zone: 5,
+    points: 2,
+    call: Call { sign: k1a, time: 200 },
+    country: 291,
+  }
+
+  expect board.quote(second) == 14
+  board.add(2, second)
+
+  again = Contact { ..first, call: Call { sign: dl1abc, time: 300 } }
   expect board.quote(again) == 0
-  board.add(2, again)
-  expect board.summary(:m20).dupes == 1
+  board.add(3, again)
 
-  _ = board.remove(1)
-  expect board.status(2) == :counts
+  saved = json.encode(board.entries())
+  restored = Scoreboard.replay(cq_zones, json.decode_strict<List<Entry>>(saved))
+  expect restored.score() == 20 and board.score() == 20
 }
 
 test "the correction in README.md gives the answers that it shows" {

@@ -101,6 +101,18 @@ test "nothing is needed once every zone is worked" {
   expect board.needed(:m10).is_empty()
 }
 
+test "contacts with no call sign are scored, quoted, removed and replayed" {
+  var board = Scoreboard.new(cq_zones)
+  board.add(1, on(:m20, 14, 3))
+  board.add(2, on(:m20, 14, 3))
+  expect board.score() == 6
+  expect board.quote(on(:m40, 14, 1)) == 8
+
+  _ = board.remove(1)
+  expect board.has_worked(:m20, 14)
+  expect Scoreboard.replay(cq_zones, board.entries()).needed(:m20).size == 39
+}
+
 test "a typed zone exists only from 1 to 90" {
   number = each(Int.min_value(), -1, 0, 1, 90, 91, 128, Int.max_value())
   expect (Zone.of(number) is not none) == (number == 1 or number == 90)
