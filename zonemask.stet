@@ -181,7 +181,7 @@ pub fn Scoreboard.remove(edit self, id: Int) -> Contact? {
   spec rival = @index.stations.rival_of(contact)
   proof index.rival_is_found(@index.stations, log, contact)
   proof dupes.one_less_entry((old self).log(), entry, log, rival)
-  proof dupes.rival_is_worked(log, contact, rival)
+  proof dupes.rival_counts(log, contact, rival)
   contact
 }
 
@@ -345,30 +345,24 @@ pub fn Scoreboard.quote(self, contact: Contact) -> i128 fails Refusal {
   claim never allocates
 
   @check_zone(contact.zone)
+  spec counted = @index.totals.counted
   proof index.rival_is_found(@index.stations, @log(), contact)
   proof log_matches_map(@contacts)
   prove every id: Int {
     if @get(id) is none {
-      quote_is_right(
-        @index.totals.counted,
-        @log(),
-        Entry { id, contact },
-        @index.stations.rival_of(contact),
-      )
+      quote_is_right(counted, @log(), Entry { id, contact }, @rival_of(contact))
     }
   } by {
-    quote_by_case(
-      @index.totals.counted,
-      @log(),
-      Entry { id, contact },
-      @index.stations.rival_of(contact),
-    )
+    quote_by_case(counted, @log(), Entry { id, contact }, @rival_of(contact))
   }
 
   rival = @index.stations.rival_of(contact) else return @index.totals.quote(contact)
 
   // If only their ids could part them, the two contacts are equal, so it's 0 whichever counts.
   if not outranks(Entry { id: rival.id, contact }, rival) { return 0 }
+
+  // Without this step, the proof takes the longer search.
+  proof dupes.rival_counts(@log(), contact, rival)
   @index.totals.quote_swap(rival.contact, contact)
 }
 

@@ -181,7 +181,8 @@ proof fn part_adds_up(log: [Entry], some_of: [Entry], band: Band) {
     ) + some_of.count(entry => entry.contact.band == band and is_dupe(log, entry))
 }
 
-pub proof fn rival_is_worked(log: [Entry], contact: Contact, rival: Entry?) {
+pub proof fn rival_counts(log: [Entry], contact: Contact, rival: Entry?) {
   require is_rival_of(log, contact, rival)
+  claim if rival is some(next) { counting(log).has(next.contact) }
   claim if rival is some(next) { is_worked(counting(log), contact.band, next.contact.zone) }
 }
