@@ -22,6 +22,8 @@ proof fn one_contact_replaced(
   previous: Contact,
   contact: Contact,
 ) {
+  // A proof's Ints have no limits, and importers can only assume this if it states the code's.
+  require Int.min_value() <= id <= Int.max_value()
   require before.get(id) == previous, after.get(id) == contact, after.keys() == before.keys()
   require every other: Int { other == id or after.get(other) == before.get(other) }
 
