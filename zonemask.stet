@@ -143,6 +143,10 @@ pub fn Scoreboard.remove(edit self, id: Int) -> Contact? {
     identical(self, old self)
   }
 
+  // This follows from the claim above, but the prover doesn't find that for a program that trusts a
+  // published version, and so assumes these claims.
+  claim if result is some(removed) { is_permutation(@logged() + [removed], (old self).logged()) }
+
   claim every other: Int { other == id or @get(other) == (old self).get(other) }
   claim @zone_count == old @zone_count
 

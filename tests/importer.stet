@@ -1,6 +1,7 @@
 // An importer can write claims of its own with the package's spec functions. These are proved from
 // outside the package, with no proof steps, so `stet prove` fails if one of those names goes, or if
-// such a claim stops following from the package's.
+// such a claim stops holding. The prover can read the package's code here. A program that trusts a
+// published version may get less, so try these there too before you remove one of its claims.
 must be proved
 
 import zonemask { Contact, Entry, Refusal, Scoreboard, Zone, is_valid_log, reason_for }
